@@ -1,0 +1,19 @@
+# Notes
+
+## Open questions about the spec
+- **May a mask cross the shared edge of two blocks that touch?** SPEC.md rejects "any emission mask
+  crossing a block edge", but later only forbids crossing "into an unlicensed gap". The stricter
+  reading meets both, so one block has to hold the whole mask. An operator who may combine two blocks
+  lists them as one.
+- **Which of two overlapping channels is rejected?** The one that's listed later, whether or not
+  either is grandfathered.
+- **What if a mask is narrower than its channel's necessary bandwidth?** The channel is rejected.
+  Otherwise an empty mask, or one typed in kilohertz, would pass while the signal lay over an edge.
+
+## Rules that must always hold
+1. An accepted channel's whole mask is inside a licensed block, and never in a gap between blocks.
+2. No two accepted channels' necessary bandwidths overlap.
+3. An accepted channel is exactly on the raster, unless I explicitly admitted that channel.
+4. Admitting a channel excuses it from the raster, and from nothing else.
+5. A channel that breaks no rule is accepted.
+6. A rejection names a block edge or a neighbor that's really at fault.
