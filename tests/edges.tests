@@ -1,0 +1,60 @@
+import bandplan { Block, Channel, Mask, Verdict, validate }
+import ./samples { channel, east, lower, steps, upper, west }
+
+fn verdict(blocks: [Block], only: Channel) -> Verdict { validate(blocks, [only])[0] }
+
+test "a mask may end on an edge, but not a hertz past it" {
+  expect verdict([west], channel(1050)) == :accepted
+  expect verdict([west], channel(1950)) == :accepted
+  expect verdict([west], channel(1049)) == :rejected([:crosses_edge(lower(west), 1)])
+  expect verdict([west], channel(1951)) == :rejected([:crosses_edge(upper(west), 1)])
+}
+
+test "a mask that's wider than its block crosses both edges" {
+  expect verdict([west], channel(1400, reach: 700))
+    == :rejected([:crosses_edge(lower(west), 300), :crosses_edge(upper(west), 100)])
+}
+
+test "a mask can't bridge a gap, even with both of its ends in blocks" {
+  expect verdict([east, west], channel(1950, reach: 200))
+    == :rejected([:crosses_edge(upper(west), 150)])
+}
+
+test "a mask can't cross the shared edge of blocks that touch" {
+  next = Block { name: "next", low: 2000, high: 2100 }
+  expect verdict([west, next], channel(2010)) == :rejected([:crosses_edge(lower(next), 40)])
+}
+
+test "where blocks overlap, any one of them may hold the mask" {
+  wide = Block { name: "wide", low: 1900, high: 2500 }
+  expect verdict([west, wide], channel(1990)) == :accepted
+}
+
+test "a center that's in no block is blamed on the nearest edge" {
+  expect verdict([west, east], channel(10)) == :rejected([:outside_edge(lower(west))])
+  expect verdict([west, east], channel(2040)) == :rejected([:outside_edge(upper(west))])
+  expect verdict([west, east], channel(2060)) == :rejected([:outside_edge(lower(east))])
+  expect verdict([], channel(1500)) == :rejected([:no_blocks])
+}
+
+test "each side of a mask ends at its own farthest step, wherever that's listed" {
+  mask = Mask { below: steps([10, 20]), above: steps([10, 90, 40]) }
+  expect verdict([west], Channel { ..channel(1020), mask }) == :accepted
+  expect verdict([west], Channel { ..channel(1920), mask })
+    == :rejected([:crosses_edge(upper(west), 10)])
+}
+
+test "a mask has to cover the necessary bandwidth on both sides" {
+  expect verdict([west], channel(1500, bandwidth: 100)) == :accepted
+  expect verdict([west], channel(1500, bandwidth: 101)) == :rejected([:mask_too_narrow])
+
+  mask = each(Mask { below: [], above: steps([50]) }, Mask { below: steps([50]), above: [] })
+  expect verdict([west], Channel { ..channel(1500), mask }) == :rejected([:mask_too_narrow])
+}
+
+test "a mask may reach below zero or past the largest number" {
+  top = Int.max_value()
+  all = Block { name: "all", low: 0, high: top }
+  expect verdict([all], channel(0, reach: top)) == :rejected([:crosses_edge(lower(all), top)])
+  expect verdict([all], channel(top, reach: top)) == :rejected([:crosses_edge(upper(all), top)])
+}

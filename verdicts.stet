@@ -1,0 +1,17 @@
+// What the package says about a channel.
+
+import ./channels { Width }
+import ./licenses { Edge }
+
+// A rejected channel has at least one fault.
+pub type Verdict = accepted | rejected(List<Fault>)
+
+pub type Fault =
+  // The mask ends inside the necessary bandwidth, so it doesn't show where the signal ends.
+  | mask_too_narrow
+  // The center is in a block, but the mask goes this many hertz past that block's edge.
+  | crosses_edge(Edge, Width)
+  // The center is in no block, and this is the nearest edge.
+  | outside_edge(Edge)
+  // The list of licensed blocks is empty, so there's no edge to name.
+  | no_blocks
