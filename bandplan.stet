@@ -7,6 +7,7 @@ must only panic explicitly
 
 import ./channels { mask_covers_bandwidth, reach }
 import ./licenses { fits_a_block, holds, nearest_block }
+import ./rasters
 import ./verdicts
 
 pub type Hertz = channels.Hertz
@@ -17,13 +18,16 @@ pub type Channel = channels.Channel
 pub type Block = licenses.Block
 pub type Side = licenses.Side
 pub type Edge = licenses.Edge
+pub type Raster = rasters.Raster
 pub type Verdict = verdicts.Verdict
 pub type Fault = verdicts.Fault
 
 // Returns a verdict for each channel of the plan, in the same order.
-pub fn validate(blocks: [Block], plan: [Channel]) -> List<Verdict> uses nothing {
+pub fn validate(blocks: [Block], raster: Raster, plan: [Channel]) -> List<Verdict> uses nothing {
   plan.map(channel => {
     var faults = List<Fault>()
+    offset = rasters.offset(raster, channel.center)
+    if offset > 0 { faults.push(:off_raster(offset)) }
     if not mask_covers_bandwidth(channel) { faults.push(:mask_too_narrow) }
     faults.append(edge_faults(blocks, channel))
     if faults.is_empty() { Verdict.accepted } else { Verdict.rejected(faults) }

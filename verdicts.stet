@@ -7,6 +7,8 @@ import ./licenses { Edge }
 pub type Verdict = accepted | rejected(List<Fault>)
 
 pub type Fault =
+  // The center is this many hertz above a raster point, and short of the next.
+  | off_raster(Width)
   // The mask ends inside the necessary bandwidth, so it doesn't show where the signal ends.
   | mask_too_narrow
   // The center is in a block, but the mask goes this many hertz past that block's edge.

@@ -1,7 +1,7 @@
 import bandplan { Block, Channel, Mask, Verdict, validate }
-import ./samples { channel, east, lower, steps, upper, west }
+import ./samples { channel, east, every_hertz, lower, steps, upper, west }
 
-fn verdict(blocks: [Block], only: Channel) -> Verdict { validate(blocks, [only])[0] }
+fn verdict(blocks: [Block], only: Channel) -> Verdict { validate(blocks, every_hertz, [only])[0] }
 
 test "a mask may end on an edge, but not a hertz past it" {
   expect verdict([west], channel(1050)) == :accepted
