@@ -7,7 +7,9 @@ must only panic explicitly
 
 import ./channels { mask_covers_bandwidth, reach }
 import ./licenses { fits_a_block, holds, nearest_block }
+import ./occupancy { Band, Occupancy }
 import ./rasters
+import ./rules
 import ./verdicts
 
 pub type Hertz = channels.Hertz
@@ -21,17 +23,74 @@ pub type Edge = licenses.Edge
 pub type Raster = rasters.Raster
 pub type Verdict = verdicts.Verdict
 pub type Fault = verdicts.Fault
+pub type Neighbor = verdicts.Neighbor
 
-// Returns a verdict for each channel of the plan, in the same order.
+// Returns a verdict for each channel of the plan, in the same order. Of two channels that overlap,
+// the earlier keeps its place, unless it's rejected for a fault of its own.
 pub fn validate(blocks: [Block], raster: Raster, plan: [Channel]) -> List<Verdict> uses nothing {
-  plan.map(channel => {
-    var faults = List<Fault>()
-    offset = rasters.offset(raster, channel.center)
-    if offset > 0 { faults.push(:off_raster(offset)) }
-    if not mask_covers_bandwidth(channel) { faults.push(:mask_too_narrow) }
-    faults.append(edge_faults(blocks, channel))
-    if faults.is_empty() { Verdict.accepted } else { Verdict.rejected(faults) }
-  })
+  claim result.size == plan.size
+  claim every i in 0..plan.size {
+    (result[i] is :accepted)
+      == (rules.passes_alone(blocks, raster, plan[i]) and rules.is_clear(plan, result, i))
+  }
+
+  var occupied = Occupancy.new(), decided = List<Verdict>()
+  for position, channel in plan {
+    invariant decided.size == position
+    invariant every band: Band {
+      occupied.has(band)
+        == (band.position < position
+          and decided[band.position] is :accepted
+          and band == band_at(plan, band.position))
+    }
+
+    invariant every i in 0..position {
+      (decided[i] is :accepted)
+        == (rules.passes_alone(blocks, raster, plan[i]) and rules.is_clear(plan, decided, i))
+    }
+
+    band = band_at(plan, position)
+    var faults = own_faults(blocks, raster, channel)
+    clashes = occupied.clashes(band)
+    prove every i in 0..position {
+      if decided[i] is :accepted { occupied.has(band_at(plan, i)) }
+    }
+
+    prove clashes.is_empty() == rules.is_clear(plan, decided, position)
+    faults.append(clashes.map(other => overlap_fault(plan, other.position)))
+
+    spec before = decided
+    if faults.is_empty() { occupied.add(band) }
+    decided.push(if faults.is_empty() { :accepted } else { :rejected(faults) })
+    prove every i in 0..=position {
+      rules.is_clear(plan, decided, i) == rules.is_clear(plan, before, i)
+    }
+  }
+
+  decided
+}
+
+fn band_at(plan: [Channel], position: Size) -> Band {
+  require position < plan.size
+
+  Band { position, center: plan[position].center, width: plan[position].bandwidth }
+}
+
+fn overlap_fault(plan: [Channel], position: Size) -> Fault {
+  require position < plan.size
+
+  :overlaps(Neighbor { position, name: plan[position].name })
+}
+
+// Returns the faults that a channel would have even if it were alone in the plan.
+fn own_faults(blocks: [Block], raster: Raster, channel: Channel) -> List<Fault> {
+  claim result.is_empty() == rules.passes_alone(blocks, raster, channel)
+
+  var faults = List<Fault>()
+  offset = rasters.offset(raster, channel.center)
+  if offset > 0 { faults.push(:off_raster(offset)) }
+  if not mask_covers_bandwidth(channel) { faults.push(:mask_too_narrow) }
+  faults + edge_faults(blocks, channel)
 }
 
 fn edge_faults(blocks: [Block], channel: Channel) -> List<Fault> {

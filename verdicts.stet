@@ -17,3 +17,9 @@ pub type Fault =
   | outside_edge(Edge)
   // The list of licensed blocks is empty, so there's no edge to name.
   | no_blocks
+  // The necessary bandwidth overlaps that of an accepted channel. Only the nearest is named on each
+  // side.
+  | overlaps(Neighbor)
+
+// Names needn't be unique, so this has the channel's index in the plan too.
+pub data Neighbor { position: Size, name: Text }

@@ -1,0 +1,78 @@
+// The necessary bandwidths of the channels that have been accepted so far.
+
+import sorted { SortedMap }
+import ./channels { Hertz, Width }
+
+// The necessary bandwidth of the channel that's at `position` in the plan.
+pub data Band { position: Size, center: Hertz, width: Width }
+
+pub type Occupancy { by_center: SortedMap<Int, Band> }
+  claim @by_center.is_valid()
+  claim every entry in @by_center.entries() { entry.key == entry.value.center }
+  claim every a in @by_center.entries() {
+    every b in @by_center.entries() { a.key == b.key or not overlap(a.value, b.value) }
+  }
+
+pub fn Occupancy.new() -> Occupancy {
+  claim every band: Band { not result.has(band) }
+
+  Occupancy { by_center: SortedMap.new() }
+}
+
+pub fn Occupancy.add(edit self, band: Band) {
+  proved require every other: Band { not (@has(other) and overlap(band, other)) }
+  claim every other: Band { @has(other) == (other == band or (old self).has(other)) }
+
+  _ = @by_center.put(band.center, band)
+}
+
+// Returns the nearest band on each side that overlaps this one, the lower first. The bands here are
+// apart, so one that's farther away can only overlap it if the nearest on that side does too.
+pub fn Occupancy.clashes(self, band: Band) -> List<Band> {
+  claim every other in result { @has(other) and overlap(band, other) }
+  claim if result.is_empty() {
+    every other: Band { not (@has(other) and overlap(band, other)) }
+  }
+
+  var found = List<Band>()
+  if @at_or_below(band.center) is some(lower) and overlaps(band, lower) { found.push(lower) }
+  if @above(band.center) is some(upper) and overlaps(band, upper) { found.push(upper) }
+  found
+}
+
+fn Occupancy.at_or_below(self, center: Hertz) -> Band? {
+  claim if result is some(found) { @has(found) and found.center <= center }
+  claim every other: Band {
+    if @has(other) and other.center <= center {
+      result is some(found) and other.center <= found.center
+    }
+  }
+
+  @by_center.iter().at_most(center).descending().first()?.value
+}
+
+fn Occupancy.above(self, center: Hertz) -> Band? {
+  claim if result is some(found) { @has(found) and found.center > center }
+  claim every other: Band {
+    if @has(other) and other.center > center {
+      result is some(found) and other.center >= found.center
+    }
+  }
+
+  @by_center.iter().greater_than(center).first()?.value
+}
+
+fn overlaps(a: Band, b: Band) -> Bool {
+  claim result == overlap(a, b)
+
+  2 * i128((a.center - b.center).abs()) < i128(a.width) + b.width
+}
+
+// Each end is doubled, since an odd width ends on half a hertz. Bands that only touch don't
+// overlap.
+pub spec fn overlap(a: Band, b: Band) -> Bool {
+  2 * a.center - a.width < 2 * b.center + b.width
+    and 2 * b.center - b.width < 2 * a.center + a.width
+}
+
+pub spec fn Occupancy.has(self, band: Band) -> Bool { @by_center.get(band.center) == band }
