@@ -21,6 +21,7 @@ pub type Block = licenses.Block
 pub type Side = licenses.Side
 pub type Edge = licenses.Edge
 pub type Raster = rasters.Raster
+pub type Clearance = rasters.Clearance
 pub type Verdict = verdicts.Verdict
 pub type Fault = verdicts.Fault
 pub type Neighbor = verdicts.Neighbor
@@ -29,11 +30,33 @@ pub type Neighbor = verdicts.Neighbor
 // the earlier keeps its place, unless it's rejected for a fault of its own.
 pub fn validate(blocks: [Block], raster: Raster, plan: [Channel]) -> List<Verdict> uses nothing {
   claim result.size == plan.size
-  claim every i in 0..plan.size {
-    (result[i] is :accepted)
-      == (rules.passes_alone(blocks, raster, plan[i]) and rules.is_clear(plan, result, i))
-  }
+  claim every i in 0..plan.size { rules.is_right(blocks, raster, [], plan, result, i) }
 
+  decide(blocks, raster, [], plan)
+}
+
+// Like `validate`, but excuses from the raster each channel whose name and center are in `cleared`.
+// Every other rule still applies to those channels.
+pub restricted fn validate_grandfathered(
+  blocks: [Block],
+  raster: Raster,
+  plan: [Channel],
+  cleared: [Clearance],
+) -> List<Verdict> uses nothing {
+  weakens "A channel that the caller lists as cleared is accepted even if it's off the raster."
+
+  claim result.size == plan.size
+  claim every i in 0..plan.size { rules.is_right(blocks, raster, cleared, plan, result, i) }
+
+  decide(blocks, raster, cleared, plan)
+}
+
+// This has to stay private, or a program could excuse channels without using the opt-out.
+fn decide(blocks: [Block], raster: Raster, cleared: [Clearance], plan: [Channel]) -> List<Verdict> {
+  claim result.size == plan.size
+  claim every i in 0..plan.size { rules.is_right(blocks, raster, cleared, plan, result, i) }
+
+  excused = Set.of(cleared)
   var occupied = Occupancy.new(), decided = List<Verdict>()
   for position, channel in plan {
     invariant decided.size == position
@@ -44,13 +67,17 @@ pub fn validate(blocks: [Block], raster: Raster, plan: [Channel]) -> List<Verdic
           and band == band_at(plan, band.position))
     }
 
-    invariant every i in 0..position {
-      (decided[i] is :accepted)
-        == (rules.passes_alone(blocks, raster, plan[i]) and rules.is_clear(plan, decided, i))
-    }
+    invariant every i in 0..position { rules.is_right(blocks, raster, cleared, plan, decided, i) }
 
     band = band_at(plan, position)
-    var faults = own_faults(blocks, raster, channel)
+    var faults = List<Fault>()
+    if not excused.has(Clearance { name: channel.name, center: channel.center }) {
+      faults.append(raster_faults(raster, channel))
+    }
+
+    faults.append(mask_faults(channel) + edge_faults(blocks, channel))
+    prove faults.is_empty() == rules.passes_alone(blocks, raster, cleared, channel)
+
     clashes = occupied.clashes(band)
     prove every i in 0..position {
       if decided[i] is :accepted { occupied.has(band_at(plan, i)) }
@@ -82,15 +109,13 @@ fn overlap_fault(plan: [Channel], position: Size) -> Fault {
   :overlaps(Neighbor { position, name: plan[position].name })
 }
 
-// Returns the faults that a channel would have even if it were alone in the plan.
-fn own_faults(blocks: [Block], raster: Raster, channel: Channel) -> List<Fault> {
-  claim result.is_empty() == rules.passes_alone(blocks, raster, channel)
-
-  var faults = List<Fault>()
+fn raster_faults(raster: Raster, channel: Channel) -> List<Fault> {
   offset = rasters.offset(raster, channel.center)
-  if offset > 0 { faults.push(:off_raster(offset)) }
-  if not mask_covers_bandwidth(channel) { faults.push(:mask_too_narrow) }
-  faults + edge_faults(blocks, channel)
+  if offset == 0 { [] } else { [:off_raster(offset)] }
+}
+
+fn mask_faults(channel: Channel) -> List<Fault> {
+  if mask_covers_bandwidth(channel) { [] } else { [:mask_too_narrow] }
 }
 
 fn edge_faults(blocks: [Block], channel: Channel) -> List<Fault> {
