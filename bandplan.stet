@@ -31,6 +31,7 @@ pub type Neighbor = verdicts.Neighbor
 pub fn validate(blocks: [Block], raster: Raster, plan: [Channel]) -> List<Verdict> uses nothing {
   claim result.size == plan.size
   claim every i in 0..plan.size { rules.is_right(blocks, raster, [], plan, result, i) }
+  claim every i in 0..plan.size { rules.is_explained(blocks, raster, [], plan, result, i) }
 
   decide(blocks, raster, [], plan)
 }
@@ -47,6 +48,7 @@ pub restricted fn validate_grandfathered(
 
   claim result.size == plan.size
   claim every i in 0..plan.size { rules.is_right(blocks, raster, cleared, plan, result, i) }
+  claim every i in 0..plan.size { rules.is_explained(blocks, raster, cleared, plan, result, i) }
 
   decide(blocks, raster, cleared, plan)
 }
@@ -55,6 +57,7 @@ pub restricted fn validate_grandfathered(
 fn decide(blocks: [Block], raster: Raster, cleared: [Clearance], plan: [Channel]) -> List<Verdict> {
   claim result.size == plan.size
   claim every i in 0..plan.size { rules.is_right(blocks, raster, cleared, plan, result, i) }
+  claim every i in 0..plan.size { rules.is_explained(blocks, raster, cleared, plan, result, i) }
 
   excused = Set.of(cleared)
   var occupied = Occupancy.new(), decided = List<Verdict>()
@@ -68,6 +71,9 @@ fn decide(blocks: [Block], raster: Raster, cleared: [Clearance], plan: [Channel]
     }
 
     invariant every i in 0..position { rules.is_right(blocks, raster, cleared, plan, decided, i) }
+    invariant every i in 0..position {
+      rules.is_explained(blocks, raster, cleared, plan, decided, i)
+    }
 
     band = band_at(plan, position)
     var faults = List<Fault>()
@@ -77,6 +83,7 @@ fn decide(blocks: [Block], raster: Raster, cleared: [Clearance], plan: [Channel]
 
     faults.append(mask_faults(channel) + edge_faults(blocks, channel))
     prove faults.is_empty() == rules.passes_alone(blocks, raster, cleared, channel)
+    prove every fault in faults { rules.is_own_fault(blocks, raster, cleared, channel, fault) }
 
     clashes = occupied.clashes(band)
     prove every i in 0..position {
@@ -120,6 +127,7 @@ fn mask_faults(channel: Channel) -> List<Fault> {
 
 fn edge_faults(blocks: [Block], channel: Channel) -> List<Fault> {
   claim result.is_empty() == any block in blocks { holds(block, channel) }
+  claim every fault in result { rules.is_edge_fault(blocks, channel, fault) }
 
   if fits_a_block(blocks, channel) { return [] }
   block = nearest_block(blocks, channel.center) else return [:no_blocks]

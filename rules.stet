@@ -3,7 +3,7 @@
 import ./channels { Channel, reach }
 import ./licenses { Block, holds }
 import ./rasters { Clearance, Raster, is_on }
-import ./verdicts { Verdict }
+import ./verdicts { Fault, Neighbor, Verdict }
 
 // Whether a channel has been given the right verdict, given the verdicts before it.
 pub spec fn is_right(
@@ -18,6 +18,27 @@ pub spec fn is_right(
 
   (decided[position] is :accepted)
     == (passes_alone(blocks, raster, cleared, plan[position]) and is_clear(plan, decided, position))
+}
+
+// Whether a channel's verdict, if it's a rejection, gives some faults and only true ones.
+pub spec fn is_explained(
+  blocks: [Block],
+  raster: Raster,
+  cleared: [Clearance],
+  plan: [Channel],
+  decided: [Verdict],
+  position: Int,
+) -> Bool {
+  require 0 <= position < plan.size, position < decided.size
+
+  :rejected(faults) = decided[position] else return true
+  not faults.is_empty() and every fault in faults {
+    if fault is :overlaps(neighbor) {
+      is_in_the_way(plan, decided, position, neighbor)
+    } else {
+      is_own_fault(blocks, raster, cleared, plan[position], fault)
+    }
+  }
 }
 
 // Whether a channel breaks no rule, leaving aside its neighbors.
@@ -39,6 +60,57 @@ pub spec fn is_clear(plan: [Channel], decided: [Verdict], position: Int) -> Bool
   every earlier in 0..position {
     not (decided[earlier] is :accepted and bandwidths_overlap(plan[earlier], plan[position]))
   }
+}
+
+// Whether a fault is true of a channel, leaving aside its neighbors.
+pub spec fn is_own_fault(
+  blocks: [Block],
+  raster: Raster,
+  cleared: [Clearance],
+  channel: Channel,
+  fault: Fault,
+) -> Bool {
+  match fault {
+    :off_raster(offset) => offset < raster.spacing
+      and is_on(raster, channel.center - offset)
+      and not is_cleared(cleared, channel)
+    :mask_too_narrow => not has_full_mask(channel)
+    else => is_edge_fault(blocks, channel, fault)
+  }
+}
+
+pub spec fn is_edge_fault(blocks: [Block], channel: Channel, fault: Fault) -> Bool {
+  match fault {
+    :crosses_edge(edge, excess) => blocks.has(edge.block)
+      and edge.block.low <= channel.center <= edge.block.high
+      and match edge.side {
+        :lower => channel.center - reach(channel.mask.below) == edge.block.low - excess
+        :upper => channel.center + reach(channel.mask.above) == edge.block.high + excess
+      }
+    :outside_edge(edge) => blocks.has(edge.block)
+      and not (any block in blocks { block.low <= channel.center <= block.high })
+      and match edge.side {
+        :lower => channel.center < edge.block.low
+        :upper => channel.center > edge.block.high
+      }
+    :no_blocks => blocks.is_empty()
+    :off_raster(_) | :mask_too_narrow | :overlaps(_) => false
+  }
+}
+
+// Whether a neighbor is an earlier, accepted channel that overlaps the one at `position`.
+pub spec fn is_in_the_way(
+  plan: [Channel],
+  decided: [Verdict],
+  position: Int,
+  neighbor: Neighbor,
+) -> Bool {
+  require 0 <= position < plan.size, position <= decided.size
+
+  neighbor.position < position
+    and decided[neighbor.position] is :accepted
+    and plan[neighbor.position].name == neighbor.name
+    and bandwidths_overlap(plan[neighbor.position], plan[position])
 }
 
 pub spec fn is_cleared(cleared: [Clearance], channel: Channel) -> Bool {
