@@ -1,0 +1,67 @@
+// The harms that a coordinator must be safe from. They're stated a sliver of spectrum at a time,
+// and share no definitions with the code or with rules.stet, so that a slip there can't hide here.
+
+must be proved
+
+import ./bandplan { Block, Channel, Clearance, Raster, validate, validate_grandfathered }
+
+pub proof fn admitting_nobody_changes_nothing(blocks: [Block], raster: Raster, plan: [Channel]) {
+  claim validate(blocks, raster, plan) == validate_grandfathered(blocks, raster, plan, [])
+}
+
+pub proof fn nothing_is_sent_without_a_license(
+  blocks: [Block],
+  raster: Raster,
+  plan: [Channel],
+  cleared: [Clearance],
+  i: Size,
+  hertz: Int,
+) {
+  require i < plan.size,
+    emits_in(plan[i], hertz) or needs(plan[i], 2 * hertz) or needs(plan[i], 2 * hertz + 1)
+
+  claim if validate_grandfathered(blocks, raster, plan, cleared)[i] is :accepted {
+    any block in blocks { block.low <= hertz < block.high }
+  }
+}
+
+pub proof fn no_spectrum_is_given_twice(
+  blocks: [Block],
+  raster: Raster,
+  plan: [Channel],
+  cleared: [Clearance],
+  i: Size,
+  j: Size,
+  half_hertz: Int,
+) {
+  require i < j < plan.size, needs(plan[i], half_hertz), needs(plan[j], half_hertz)
+
+  spec verdicts = validate_grandfathered(blocks, raster, plan, cleared)
+
+  claim not (verdicts[i] is :accepted and verdicts[j] is :accepted)
+}
+
+pub proof fn nobody_slips_off_the_raster(
+  blocks: [Block],
+  raster: Raster,
+  plan: [Channel],
+  i: Size,
+) {
+  require i < plan.size
+
+  claim if validate(blocks, raster, plan)[i] is :accepted {
+    plan[i].center
+      == raster.origin + (plan[i].center - raster.origin) / raster.spacing * raster.spacing
+  }
+}
+
+// Whether some step of a channel's mask covers the spectrum from `hertz` to `hertz + 1`.
+spec fn emits_in(channel: Channel, hertz: Int) -> Bool {
+  (any step in channel.mask.below { channel.center - step.reach <= hertz < channel.center })
+    or any step in channel.mask.above { channel.center <= hertz < channel.center + step.reach }
+}
+
+// Whether a channel's necessary bandwidth covers the half hertz that begins at `half_hertz / 2`.
+spec fn needs(channel: Channel, half_hertz: Int) -> Bool {
+  2 * channel.center - channel.bandwidth <= half_hertz < 2 * channel.center + channel.bandwidth
+}
