@@ -4,6 +4,7 @@ pub module
 
 must be proved
 must only panic explicitly
+must terminate
 
 import ./channels { mask_covers_bandwidth, reach }
 import ./licenses { fits_a_block, holds, nearest_block }
