@@ -16,6 +16,12 @@ pub fn Edge.frequency(self) -> Hertz {
   }
 }
 
+Edge is Shown {
+  fn text(self) -> Text {
+    "the {@side.name} edge of block {@block.name} ({@frequency().with_commas()} Hz)"
+  }
+}
+
 // Whether one block holds a channel's whole mask. Blocks that touch aren't joined, since a mask
 // that lies in both crosses an edge.
 pub fn fits_a_block(blocks: [Block], channel: Channel) -> Bool {

@@ -23,3 +23,25 @@ pub type Fault =
 
 // Names needn't be unique, so this has the channel's index in the plan too.
 pub data Neighbor { position: Size, name: Text }
+
+Verdict is Shown {
+  fn text(self) -> Text {
+    match self {
+      :accepted => "accepted"
+      :rejected(faults) => "rejected: {faults.map(fault => "{fault}").join("; ")}"
+    }
+  }
+}
+
+Fault is Shown {
+  fn text(self) -> Text {
+    match self {
+      :off_raster(offset) => "its center is {offset.with_commas()} Hz above a raster point"
+      :mask_too_narrow => "its mask doesn't cover its necessary bandwidth"
+      :crosses_edge(edge, excess) => "its mask goes {excess.with_commas()} Hz past {edge}"
+      :outside_edge(edge) => "its center is in unlicensed spectrum, beyond {edge}"
+      :no_blocks => "there are no licensed blocks"
+      :overlaps(neighbor) => "its necessary bandwidth overlaps that of {neighbor.name}"
+    }
+  }
+}
