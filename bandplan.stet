@@ -64,6 +64,8 @@ fn decide(blocks: [Block], raster: Raster, cleared: [Clearance], plan: [Channel]
   var occupied = Occupancy.new(), decided = List<Verdict>()
   for position, channel in plan {
     invariant decided.size == position
+
+    // The occupied bands are those of the accepted channels, and no others.
     invariant every band: Band {
       occupied.has(band)
         == (band.position < position
@@ -94,11 +96,11 @@ fn decide(blocks: [Block], raster: Raster, cleared: [Clearance], plan: [Channel]
     prove clashes.is_empty() == rules.is_clear(plan, decided, position)
     faults.append(clashes.map(other => overlap_fault(plan, other.position)))
 
-    spec before = decided
-    if faults.is_empty() { occupied.add(band) }
-    decided.push(if faults.is_empty() { :accepted } else { :rejected(faults) })
-    prove every i in 0..=position {
-      rules.is_clear(plan, decided, i) == rules.is_clear(plan, before, i)
+    if faults.is_empty() {
+      occupied.add(band)
+      decided.push(:accepted)
+    } else {
+      decided.push(:rejected(faults))
     }
   }
 
