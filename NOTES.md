@@ -17,3 +17,10 @@
 4. Admitting a channel excuses it from the raster, and from nothing else.
 5. A channel that breaks no rule is accepted.
 6. A rejection names a block edge or a neighbor that's really at fault.
+
+## Other rules
+- Blocks may be listed in any order, and may overlap. It's enough that any one holds the mask.
+- If several blocks have a rejected channel's center, or are equally near it, the first is named.
+- A channel whose center is in no block is rejected, even if its mask is empty.
+- A clearance that matches no channel is ignored.
+- Names needn't be unique.

@@ -1,2 +1,83 @@
 # bandplan
-A Stet package that checks a band plan's channels against the blocks that an operator is licensed for.
+A Stet package that checks a band plan against the spectrum that an operator is licensed for. Give it
+the licensed blocks, a channel raster and a list of channels. It accepts or rejects each channel, and
+names the block edge or the neighbor at fault. Frequencies are whole hertz, and nothing is rounded.
+
+## Using it
+Add it to your project with `stet add PATH/TO/THIS/FOLDER radio/bandplan`. It needs no grants.
+
+```stet
+import radio/bandplan { Block, Channel, Mask, Raster, Step }
+
+fn main() {
+  blocks = [Block { name: "A", low: 442_000_000, high: 442_100_000 }]
+  raster = Raster { origin: 442_000_000, spacing: 12_500 }
+
+  // Each step holds out to `reach` hertz from the center.
+  mask = Mask.symmetric([
+    Step { reach: 5_625, attenuation_db: 0.0 },
+    Step { reach: 15_000, attenuation_db: 60.0 },
+  ])
+
+  plan = [
+    Channel { name: "Ridge", center: 442_025_000, bandwidth: 11_250, mask },
+    Channel { name: "Harbor", center: 442_087_500, bandwidth: 11_250, mask },
+    Channel { name: "Old Mill", center: 442_055_000, bandwidth: 11_250, mask },
+  ]
+
+  verdicts = bandplan.validate(blocks, raster, plan)
+  for i, channel in plan { Console.print("{channel.name}: {verdicts[i]}") }
+}
+```
+```text
+Ridge: accepted
+Harbor: rejected: its mask goes 2,500 Hz past the upper edge of block A (442,100,000 Hz)
+Old Mill: rejected: its center is 5,000 Hz above a raster point
+```
+A verdict is `:accepted` or `:rejected(faults)`, and verdicts.stet lists the faults. demo/main.stet is
+a longer example, which `stet build demo/main.stet -o tmp/demo` builds.
+
+A channel is accepted if it meets all of these rules:
+- **Raster.** Its center is the raster's origin, plus or minus a whole number of spacings.
+- **Mask.** Its mask covers its necessary bandwidth. For uneven sides, write `Mask { below, above }`.
+- **Edges.** One block holds its whole mask, however faint the outer steps are. The mask may end
+  exactly on an edge. Blocks that touch aren't joined, so list them as one if you may use them as one.
+- **Neighbors.** Its necessary bandwidth overlaps no accepted channel that's earlier in the list, so
+  list channels that are already on the air first. Bandwidths may touch, and masks may overlap.
+
+The types rule out a negative frequency or reach, a bandwidth or a spacing that isn't positive, and a
+block whose `low` isn't below its `high`. That's checked as your program builds the value, and it
+panics there. So test numbers from a file first, by `Hertz.of(n)`, `Width.of(n)` and `low < high`.
+
+## Grandfathered channels
+To admit old channels that are off the raster, list each by its name and center. They're excused from
+the raster, and from nothing else.
+
+```stet
+cleared = [bandplan.Clearance { name: "Old Mill", center: 442_055_000 }]
+verdicts = bandplan.validate_grandfathered(blocks, raster, plan, cleared)
+```
+That call is an opt-out. To ban it, put this in your package.stet, and a program that uses it won't
+build:
+
+```text
+limits
+  nobody may use radio/bandplan.validate_grandfathered
+```
+
+## What's proved
+These hold for every plan, with or without admissions (rules.stet and proved.stet):
+- An accepted channel's whole mask and necessary bandwidth are inside one licensed block.
+- No two accepted channels' necessary bandwidths overlap, even by half a hertz.
+- An accepted channel is exactly on the raster, unless you listed its name and center as cleared.
+- Every channel gets a verdict, and one that meets the four rules above is accepted.
+- A rejection gives at least one fault, and each is true. A crossed edge is one of your blocks', and
+  the mask passes it by just the amount given. A named neighbor was accepted, and does overlap.
+- Validation ends, and its arithmetic never overflows.
+
+The proofs take Stet's own libraries, such as its sorted map, to do what they claim.
+
+## What's only tested
+- A rejection names every rule that the channel breaks, and picks the nearest edge and neighbors.
+- `Mask.symmetric`, the wording of verdicts, and the ban on the opt-out.
+- Speed. About 200,000 channels in 1,000 blocks took 0.4 seconds and 60 MB.

@@ -37,6 +37,15 @@ test "a center that's in no block is blamed on the nearest edge" {
   expect verdict([], channel(1500)) == :rejected([:no_blocks])
 }
 
+test "of two blocks that are equally to blame, the one that's listed first is named" {
+  expect verdict([west, east], channel(2050)) == :rejected([:outside_edge(upper(west))])
+  expect verdict([east, west], channel(2050)) == :rejected([:outside_edge(lower(east))])
+
+  wide = Block { name: "wide", low: 1980, high: 2500 }
+  expect verdict([west, wide], channel(1990)) == :rejected([:crosses_edge(upper(west), 40)])
+  expect verdict([wide, west], channel(1990)) == :rejected([:crosses_edge(lower(wide), 40)])
+}
+
 test "each side of a mask ends at its own farthest step, wherever that's listed" {
   mask = Mask { below: steps([10, 20]), above: steps([10, 90, 40]) }
   expect verdict([west], Channel { ..channel(1020), mask }) == :accepted
