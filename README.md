@@ -57,11 +57,11 @@ the raster, and from nothing else.
 cleared = [bandplan.Clearance { name: "Old Mill", center: 442_055_000 }]
 verdicts = bandplan.validate_grandfathered(blocks, raster, plan, cleared)
 ```
-That call is an opt-out. To ban it, put this in your package.stet, and a program that uses it won't
-build:
+That call is an opt-out. To ban it, add this `nobody` line to your program's `limits` block in
+package.stet. The program then won't build if it uses the call.
 
 ```text
-limits
+limits src/main.stet
   nobody may use radio/bandplan.validate_grandfathered
 ```
 
