@@ -68,6 +68,7 @@ limits src/main.stet
 ## What's proved
 These hold for every plan, with or without admissions (rules.stet and proved.stet):
 - An accepted channel's whole mask and necessary bandwidth are inside one licensed block.
+- `Mask.symmetric` puts every step that you give it on both sides, however faint it is.
 - No two accepted channels' necessary bandwidths overlap, even by half a hertz.
 - An accepted channel is exactly on the raster, unless you listed its name and center as cleared.
 - Every channel gets a verdict, and one that meets the four rules above is accepted.
@@ -79,5 +80,5 @@ The proofs take Stet's own libraries, such as its sorted map, to do what they cl
 
 ## What's only tested
 - A rejection names every rule that the channel breaks, and picks the nearest edge and neighbors.
-- `Mask.symmetric`, the wording of verdicts, and the ban on the opt-out.
+- The wording of verdicts, and the ban on the opt-out.
 - Speed. About 200,000 channels in 1,000 blocks took 0.4 seconds and 60 MB.

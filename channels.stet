@@ -17,7 +17,11 @@ pub data Mask { below: List<Step>, above: List<Step> }
 pub data Channel { name: Text, center: Hertz, bandwidth: Width, mask: Mask }
 
 // Makes a mask that has the same steps on both sides.
-pub fn Mask.symmetric(steps: [Step]) -> Mask { Mask { below: steps, above: steps } }
+pub fn Mask.symmetric(steps: [Step]) -> Mask {
+  claim identical(result.below, steps) and identical(result.above, steps)
+
+  Mask { below: steps, above: steps }
+}
 
 // Returns how far one side of a mask extends from the center.
 pub fn reach(steps: [Step]) -> Hertz {

@@ -3,7 +3,9 @@
 
 must be proved
 
-import ./bandplan { Block, Channel, Clearance, Raster, validate, validate_grandfathered }
+import ./bandplan {
+  Block, Channel, Clearance, Mask, Raster, Step, validate, validate_grandfathered,
+}
 
 pub proof fn admitting_nobody_changes_nothing(blocks: [Block], raster: Raster, plan: [Channel]) {
   claim validate(blocks, raster, plan) == validate_grandfathered(blocks, raster, plan, [])
@@ -19,6 +21,25 @@ pub proof fn nothing_is_sent_without_a_license(
 ) {
   require i < plan.size,
     emits_in(plan[i], hertz) or needs(plan[i], 2 * hertz) or needs(plan[i], 2 * hertz + 1)
+
+  claim if validate_grandfathered(blocks, raster, plan, cleared)[i] is :accepted {
+    any block in blocks { block.low <= hertz < block.high }
+  }
+}
+
+// This starts from the steps that the coordinator wrote down, and not from the mask made of them.
+pub proof fn no_step_is_too_faint_to_count(
+  blocks: [Block],
+  raster: Raster,
+  plan: [Channel],
+  cleared: [Clearance],
+  i: Size,
+  steps: [Step],
+  k: Size,
+  hertz: Int,
+) {
+  require i < plan.size, identical(plan[i].mask, Mask.symmetric(steps))
+  require k < steps.size, -steps[k].reach <= hertz - plan[i].center < steps[k].reach
 
   claim if validate_grandfathered(blocks, raster, plan, cleared)[i] is :accepted {
     any block in blocks { block.low <= hertz < block.high }

@@ -1,4 +1,4 @@
-import bandplan { Block, Channel, Mask, Verdict, validate }
+import bandplan { Block, Channel, Mask, Step, Verdict, validate }
 import ./samples { channel, east, every_hertz, lower, steps, upper, west }
 
 fn verdict(blocks: [Block], only: Channel) -> Verdict { validate(blocks, every_hertz, [only])[0] }
@@ -51,6 +51,18 @@ test "each side of a mask ends at its own farthest step, wherever that's listed"
   expect verdict([west], Channel { ..channel(1020), mask }) == :accepted
   expect verdict([west], Channel { ..channel(1920), mask })
     == :rejected([:crosses_edge(upper(west), 10)])
+}
+
+test "an outer step counts on both sides, however faint it is" {
+  attenuation_db = each(-3.0, 0.0, 80.0, 200.0, F64.infinity(), 0.0 / 0.0)
+  mask =
+    Mask.symmetric([Step { reach: 10, attenuation_db: 0.0 }, Step { reach: 70, attenuation_db }])
+  expect verdict([west], Channel { ..channel(1070), mask }) == :accepted
+  expect verdict([west], Channel { ..channel(1069), mask })
+    == :rejected([:crosses_edge(lower(west), 1)])
+
+  expect verdict([west], Channel { ..channel(1931), mask })
+    == :rejected([:crosses_edge(upper(west), 1)])
 }
 
 test "a mask has to cover the necessary bandwidth on both sides" {
