@@ -17,6 +17,7 @@
 4. Admitting a channel excuses it from the raster, and from nothing else.
 5. A channel that breaks no rule is accepted.
 6. A rejection names a block edge or a neighbor that's really at fault.
+7. A program that bans the opt-out has no other way to admit a channel.
 
 ## Other rules
 - Blocks may be listed in any order, and may overlap. It's enough that any one holds the mask.

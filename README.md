@@ -71,6 +71,8 @@ These hold for every plan, with or without admissions (rules.stet and proved.ste
 - `Mask.symmetric` puts every step that you give it on both sides, however faint it is.
 - No two accepted channels' necessary bandwidths overlap, even by half a hertz.
 - An accepted channel is exactly on the raster, unless you listed its name and center as cleared.
+- `validate` excuses nobody, and the compiler checks that the code which can excuse a channel is only
+  reached through `validate` and the opt-out.
 - Every channel gets a verdict, and one that meets the four rules above is accepted.
 - A rejection gives at least one fault, and each is true. A crossed edge is one of your blocks', and
   the mask passes it by just the amount given. A named neighbor was accepted, and does overlap.
@@ -80,5 +82,6 @@ The proofs take Stet's own libraries, such as its sorted map, to do what they cl
 
 ## What's only tested
 - A rejection names every rule that the channel breaks, and picks the nearest edge and neighbors.
-- The wording of verdicts, and the ban on the opt-out.
+- That a ban stops a program's build, and that no other public function takes clearances.
+- The wording of verdicts.
 - Speed. About 200,000 channels in 1,000 blocks took 0.4 seconds and 60 MB.

@@ -13,6 +13,10 @@ import ./rasters
 import ./rules
 import ./verdicts
 
+// `decide` can excuse any channel from the raster. With another way to reach it, a program could do
+// that without using the opt-out, and a ban wouldn't stop it.
+claim never uses decide except [validate, validate_grandfathered]
+
 pub type Hertz = channels.Hertz
 pub type Width = channels.Width
 pub type Step = channels.Step
@@ -54,7 +58,6 @@ pub restricted fn validate_grandfathered(
   decide(blocks, raster, cleared, plan)
 }
 
-// This has to stay private, or a program could excuse channels without using the opt-out.
 fn decide(blocks: [Block], raster: Raster, cleared: [Clearance], plan: [Channel]) -> List<Verdict> {
   claim result.size == plan.size
   claim every i in 0..plan.size { rules.is_right(blocks, raster, cleared, plan, result, i) }

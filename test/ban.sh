@@ -34,6 +34,14 @@ stet add "$package" radio/bandplan
 stet build
 [ "$(tmp/main)" = true ]
 
+# The ban is no use if a program can pass clearances to some other function.
+stet doc radio/bandplan --quiet > interface.txt
+ways_in=$(sed -n 's/.*fn \([A-Za-z_.]*\)(.*Clearance.*/\1/p' interface.txt)
+if [ "$ways_in" != validate_grandfathered ]; then
+  echo "only the opt-out should take clearances, but these do: $ways_in"
+  exit 1
+fi
+
 cp package.stet no-ban
 for banned in 'radio/bandplan.validate_grandfathered' 'other opt-outs'; do
   { cat no-ban; printf '\nlimits\n  nobody may use %s\n' "$banned"; } > package.stet
