@@ -81,13 +81,13 @@ pub spec fn is_own_fault(
 
 pub spec fn is_edge_fault(blocks: [Block], channel: Channel, fault: Fault) -> Bool {
   match fault {
-    :crosses_edge(edge, excess) => blocks.has(edge.block)
+    :crosses_edge(edge, excess) => is_nearest(blocks, channel.center, edge.block)
       and edge.block.low <= channel.center <= edge.block.high
       and match edge.side {
         :lower => channel.center - reach(channel.mask.below) == edge.block.low - excess
         :upper => channel.center + reach(channel.mask.above) == edge.block.high + excess
       }
-    :outside_edge(edge) => blocks.has(edge.block)
+    :outside_edge(edge) => is_nearest(blocks, channel.center, edge.block)
       and not (any block in blocks { block.low <= channel.center <= block.high })
       and match edge.side {
         :lower => channel.center < edge.block.low
@@ -95,6 +95,16 @@ pub spec fn is_edge_fault(blocks: [Block], channel: Channel, fault: Fault) -> Bo
       }
     :no_blocks => blocks.is_empty()
     :off_raster(_) | :mask_too_narrow | :overlaps(_) => false
+  }
+}
+
+// Whether a block is the one to blame for a center. No block is nearer to it, and none that's
+// listed earlier is as near.
+pub spec fn is_nearest(blocks: [Block], center: Int, block: Block) -> Bool {
+  any at in 0..blocks.size {
+    blocks[at] == block
+      and (every other in blocks { distance(block, center) <= distance(other, center) })
+      and every earlier in 0..at { distance(block, center) < distance(blocks[earlier], center) }
   }
 }
 
@@ -116,6 +126,16 @@ pub spec fn is_in_the_way(
 pub spec fn is_cleared(cleared: [Clearance], channel: Channel) -> Bool {
   any clearance in cleared {
     clearance.name == channel.name and clearance.center == channel.center
+  }
+}
+
+spec fn distance(block: Block, frequency: Int) -> Int {
+  if frequency < block.low {
+    block.low - frequency
+  } else if frequency > block.high {
+    frequency - block.high
+  } else {
+    0
   }
 }
 

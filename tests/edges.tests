@@ -37,6 +37,16 @@ test "a center that's in no block is blamed on the nearest edge" {
   expect verdict([], channel(1500)) == :rejected([:no_blocks])
 }
 
+test "the nearest edge is found to the hertz, across a gap of any size" {
+  half_gap = each(100_001, 147_000_000, 40_000_000_000)
+  vhf = Block { name: "VHF", low: 144_000_000, high: 148_000_000 }
+  middle = vhf.high + half_gap
+  far = Block { name: "far", low: middle + half_gap, high: middle + half_gap + 8_000_000 }
+  blocks = each([vhf, far], [far, vhf])
+  expect verdict(blocks, channel(middle - 1)) == :rejected([:outside_edge(upper(vhf))])
+  expect verdict(blocks, channel(middle + 1)) == :rejected([:outside_edge(lower(far))])
+}
+
 test "of two blocks that are equally to blame, the one that's listed first is named" {
   expect verdict([west, east], channel(2050)) == :rejected([:outside_edge(upper(west))])
   expect verdict([east, west], channel(2050)) == :rejected([:outside_edge(lower(east))])
