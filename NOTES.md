@@ -16,7 +16,8 @@
 3. An accepted channel is exactly on the raster, unless I explicitly admitted that channel.
 4. Admitting a channel excuses it from the raster, and from nothing else.
 5. A channel that breaks no rule is accepted.
-6. A rejection names a block edge or a neighbor that's really at fault.
+6. A rejection gives every rule that's broken, and names a block edge or a neighbor that's really at
+   fault.
 7. A program that bans the opt-out has no other way to admit a channel.
 
 ## Other rules

@@ -76,6 +76,7 @@ These hold for every plan, with or without admissions (rules.stet and proved.ste
 - Every channel gets a verdict, and one that meets the four rules above is accepted.
 - A rejection gives at least one fault, and each is true. A crossed edge is one of your blocks', and
   the mask passes it by just the amount given. A named neighbor was accepted, and does overlap.
+- A rejection gives every rule that the channel breaks, and both edges if its mask crosses both.
 - The block that's blamed has the channel's center, or else is the nearest to it. If several are
   equally near, it's the first.
 - Validation ends, and its arithmetic never overflows.
@@ -83,7 +84,7 @@ These hold for every plan, with or without admissions (rules.stet and proved.ste
 The proofs take Stet's own libraries, such as its sorted map, to do what they claim.
 
 ## What's only tested
-- A rejection names every rule that the channel breaks, and picks the nearest neighbors.
+- A rejection picks the nearest neighbors.
 - That a ban stops a program's build, and that no other public function takes clearances.
 - The wording of verdicts.
 - Speed. About 200,000 channels in 1,000 blocks took 0.4 seconds and 60 MB.

@@ -37,6 +37,7 @@ pub fn validate(blocks: [Block], raster: Raster, plan: [Channel]) -> List<Verdic
   claim result.size == plan.size
   claim every i in 0..plan.size { rules.is_right(blocks, raster, [], plan, result, i) }
   claim every i in 0..plan.size { rules.is_explained(blocks, raster, [], plan, result, i) }
+  claim every i in 0..plan.size { rules.is_complete(blocks, raster, [], plan, result, i) }
 
   decide(blocks, raster, [], plan)
 }
@@ -54,6 +55,7 @@ pub restricted fn validate_grandfathered(
   claim result.size == plan.size
   claim every i in 0..plan.size { rules.is_right(blocks, raster, cleared, plan, result, i) }
   claim every i in 0..plan.size { rules.is_explained(blocks, raster, cleared, plan, result, i) }
+  claim every i in 0..plan.size { rules.is_complete(blocks, raster, cleared, plan, result, i) }
 
   decide(blocks, raster, cleared, plan)
 }
@@ -62,6 +64,7 @@ fn decide(blocks: [Block], raster: Raster, cleared: [Clearance], plan: [Channel]
   claim result.size == plan.size
   claim every i in 0..plan.size { rules.is_right(blocks, raster, cleared, plan, result, i) }
   claim every i in 0..plan.size { rules.is_explained(blocks, raster, cleared, plan, result, i) }
+  claim every i in 0..plan.size { rules.is_complete(blocks, raster, cleared, plan, result, i) }
 
   excused = Set.of(cleared)
   var occupied = Occupancy.new(), decided = List<Verdict>()
@@ -81,6 +84,10 @@ fn decide(blocks: [Block], raster: Raster, cleared: [Clearance], plan: [Channel]
       rules.is_explained(blocks, raster, cleared, plan, decided, i)
     }
 
+    invariant every i in 0..position {
+      rules.is_complete(blocks, raster, cleared, plan, decided, i)
+    }
+
     band = band_at(plan, position)
     var faults = List<Fault>()
     if not excused.has(Clearance { name: channel.name, center: channel.center }) {
@@ -90,6 +97,7 @@ fn decide(blocks: [Block], raster: Raster, cleared: [Clearance], plan: [Channel]
     faults.append(mask_faults(channel) + edge_faults(blocks, channel))
     prove faults.is_empty() == rules.passes_alone(blocks, raster, cleared, channel)
     prove every fault in faults { rules.is_own_fault(blocks, raster, cleared, channel, fault) }
+    prove rules.has_own_faults(blocks, raster, cleared, channel, faults)
 
     clashes = occupied.clashes(band)
     prove every i in 0..position {
@@ -134,6 +142,7 @@ fn mask_faults(channel: Channel) -> List<Fault> {
 fn edge_faults(blocks: [Block], channel: Channel) -> List<Fault> {
   claim result.is_empty() == any block in blocks { holds(block, channel) }
   claim every fault in result { rules.is_edge_fault(blocks, channel, fault) }
+  claim rules.has_edge_faults(blocks, channel, result)
 
   if fits_a_block(blocks, channel) { return [] }
   block = nearest_block(blocks, channel.center) else return [:no_blocks]

@@ -1,7 +1,7 @@
 // The rules that verdicts are proved to follow. None of this runs.
 
 import ./channels { Channel, reach }
-import ./licenses { Block, holds }
+import ./licenses { Block, Side, holds }
 import ./rasters { Clearance, Raster, is_on }
 import ./verdicts { Fault, Neighbor, Verdict }
 
@@ -39,6 +39,22 @@ pub spec fn is_explained(
       is_own_fault(blocks, raster, cleared, plan[position], fault)
     }
   }
+}
+
+// Whether a channel's verdict, if it's a rejection, leaves out no rule that the channel breaks.
+pub spec fn is_complete(
+  blocks: [Block],
+  raster: Raster,
+  cleared: [Clearance],
+  plan: [Channel],
+  decided: [Verdict],
+  position: Int,
+) -> Bool {
+  require 0 <= position < plan.size, position < decided.size
+
+  :rejected(faults) = decided[position] else return true
+  has_own_faults(blocks, raster, cleared, plan[position], faults)
+    and (is_clear(plan, decided, position) or any fault in faults { fault is :overlaps(_) })
 }
 
 // Whether a channel breaks no rule, leaving aside its neighbors.
@@ -96,6 +112,43 @@ pub spec fn is_edge_fault(blocks: [Block], channel: Channel, fault: Fault) -> Bo
     :no_blocks => blocks.is_empty()
     :off_raster(_) | :mask_too_narrow | :overlaps(_) => false
   }
+}
+
+// Whether there's a fault for each rule that a channel breaks, leaving aside its neighbors.
+pub spec fn has_own_faults(
+  blocks: [Block],
+  raster: Raster,
+  cleared: [Clearance],
+  channel: Channel,
+  faults: [Fault],
+) -> Bool {
+  (is_on(raster, channel.center)
+      or is_cleared(cleared, channel)
+      or any fault in faults { fault is :off_raster(_) })
+    and (has_full_mask(channel) or faults.has(:mask_too_narrow))
+    and has_edge_faults(blocks, channel, faults)
+}
+
+// Whether a mask that no block holds has a fault. If its center is in a block, there has to be one
+// for each edge of that block which it crosses.
+pub spec fn has_edge_faults(blocks: [Block], channel: Channel, faults: [Fault]) -> Bool {
+  if any block in blocks { holds(block, channel) } { return true }
+  if blocks.is_empty() { return faults.has(:no_blocks) }
+  if not any block in blocks { block.low <= channel.center <= block.high } {
+    return any fault in faults { fault is :outside_edge(_) }
+  }
+
+  every block in blocks {
+    if is_nearest(blocks, channel.center, block) {
+      (block.low <= channel.center - reach(channel.mask.below) or has_crossing(faults, :lower))
+        and (channel.center + reach(channel.mask.above) <= block.high
+          or has_crossing(faults, :upper))
+    }
+  }
+}
+
+spec fn has_crossing(faults: [Fault], side: Side) -> Bool {
+  any fault in faults { fault is :crosses_edge(edge, _) and edge.side == side }
 }
 
 // Whether a block is the one to blame for a center. No block is nearer to it, and none that's
