@@ -79,12 +79,13 @@ These hold for every plan, with or without admissions (rules.stet and proved.ste
 - A rejection gives every rule that the channel breaks, and both edges if its mask crosses both.
 - The block that's blamed has the channel's center, or else is the nearest to it. If several are
   equally near, it's the first.
+- On each side where an accepted, earlier channel overlaps, the nearest is named, and no other.
 - Validation ends, and its arithmetic never overflows.
 
 The proofs take Stet's own libraries, such as its sorted map, to do what they claim.
 
 ## What's only tested
-- A rejection picks the nearest neighbors.
+- The order of a rejection's faults, and that none is given twice.
 - That a ban stops a program's build, and that no other public function takes clearances.
 - The wording of verdicts.
 - Speed. About 200,000 channels in 1,000 blocks took 0.4 seconds and 60 MB.

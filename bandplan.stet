@@ -106,6 +106,7 @@ fn decide(blocks: [Block], raster: Raster, cleared: [Clearance], plan: [Channel]
 
     prove clashes.is_empty() == rules.is_clear(plan, decided, position)
     faults.append(clashes.map(other => overlap_fault(plan, other.position)))
+    prove rules.has_neighbor_faults(plan, decided, position, faults)
 
     if faults.is_empty() {
       occupied.add(band)

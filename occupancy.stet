@@ -30,8 +30,19 @@ pub fn Occupancy.add(edit self, band: Band) {
 // apart, so one that's farther away can only overlap it if the nearest on that side does too.
 pub fn Occupancy.clashes(self, band: Band) -> List<Band> {
   claim every other in result { @has(other) and overlap(band, other) }
-  claim if result.is_empty() {
-    every other: Band { not (@has(other) and overlap(band, other)) }
+  claim every other: Band {
+    if @has(other) and overlap(band, other) {
+      any named in result { (named.center > band.center) == (other.center > band.center) }
+    }
+  }
+
+  claim every named in result {
+    every other: Band {
+      if @has(other) {
+        not (named.center < other.center <= band.center
+          or band.center < other.center < named.center)
+      }
+    }
   }
 
   var found = List<Band>()

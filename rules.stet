@@ -54,7 +54,7 @@ pub spec fn is_complete(
 
   :rejected(faults) = decided[position] else return true
   has_own_faults(blocks, raster, cleared, plan[position], faults)
-    and (is_clear(plan, decided, position) or any fault in faults { fault is :overlaps(_) })
+    and has_neighbor_faults(plan, decided, position, faults)
 }
 
 // Whether a channel breaks no rule, leaving aside its neighbors.
@@ -161,7 +161,30 @@ pub spec fn is_nearest(blocks: [Block], center: Int, block: Block) -> Bool {
   }
 }
 
-// Whether a neighbor is an earlier, accepted channel that overlaps the one at `position`.
+// Whether a neighbor is named on each side where an earlier, accepted channel overlaps the one at
+// `position`.
+pub spec fn has_neighbor_faults(
+  plan: [Channel],
+  decided: [Verdict],
+  position: Int,
+  faults: [Fault],
+) -> Bool {
+  require 0 <= position < plan.size, position <= decided.size
+
+  every earlier in 0..position {
+    if decided[earlier] is :accepted and bandwidths_overlap(plan[earlier], plan[position]) {
+      any fault in faults {
+        fault is :overlaps(neighbor)
+          and neighbor.position < position
+          and is_above(plan[neighbor.position], plan[position])
+            == is_above(plan[earlier], plan[position])
+      }
+    }
+  }
+}
+
+// Whether a neighbor is an earlier, accepted channel that overlaps the one at `position`, with no
+// other between them.
 pub spec fn is_in_the_way(
   plan: [Channel],
   decided: [Verdict],
@@ -174,6 +197,10 @@ pub spec fn is_in_the_way(
     and decided[neighbor.position] is :accepted
     and plan[neighbor.position].name == neighbor.name
     and bandwidths_overlap(plan[neighbor.position], plan[position])
+    and every earlier in 0..position {
+      not (decided[earlier] is :accepted
+        and is_between(plan[earlier], plan[neighbor.position], plan[position]))
+    }
 }
 
 pub spec fn is_cleared(cleared: [Clearance], channel: Channel) -> Bool {
@@ -195,6 +222,14 @@ spec fn distance(block: Block, frequency: Int) -> Int {
 spec fn has_full_mask(channel: Channel) -> Bool {
   2 * reach(channel.mask.below) >= channel.bandwidth
     and 2 * reach(channel.mask.above) >= channel.bandwidth
+}
+
+// A neighbor that has the same center counts as being below.
+spec fn is_above(neighbor: Channel, channel: Channel) -> Bool { neighbor.center > channel.center }
+
+spec fn is_between(other: Channel, neighbor: Channel, channel: Channel) -> Bool {
+  neighbor.center < other.center <= channel.center
+    or channel.center < other.center < neighbor.center
 }
 
 spec fn bandwidths_overlap(a: Channel, b: Channel) -> Bool {

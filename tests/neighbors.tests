@@ -29,6 +29,11 @@ test "a wide channel is told of the nearest neighbor on each side" {
   expect verdicts(plan)[4] == :rejected([overlaps(2, 1480), overlaps(1, 1520)])
 }
 
+test "a neighbor with the same center counts as the one below" {
+  plan = [channel(1520), channel(1480), channel(1500), channel(1500, bandwidth: 100)]
+  expect verdicts(plan)[3] == :rejected([overlaps(2, 1500), overlaps(0, 1520)])
+}
+
 test "a rejected channel keeps nobody out" {
   expect verdicts([channel(1955), channel(1950)])
     == [:rejected([:crosses_edge(upper(west), 5)]), :accepted]
