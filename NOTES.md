@@ -23,6 +23,7 @@
 ## Other rules
 - Blocks may be listed in any order, and may overlap. It's enough that any one holds the mask.
 - If several blocks have a rejected channel's center, or are equally near it, the first is named.
+- Faults come in the order raster, mask, edges, neighbors, with the lower side first and none twice.
 - Only the nearest neighbor on each side is named. One with the same center counts as being below.
 - A channel whose center is in no block is rejected, even if its mask is empty.
 - A clearance that matches no channel is ignored.

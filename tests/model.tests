@@ -1,10 +1,12 @@
 // Compares the package with a slow model that visits the spectrum a sliver at a time. The numbers
-// are small, so that generated blocks and channels often touch, tie and overlap.
+// are small, so that generated blocks and channels often touch, tie and overlap. The package also
+// gets each plan stretched to real frequencies, and its verdicts have to stretch to match.
 
 import bandplan {
-  Block, Channel, Clearance, Fault, Mask, Raster, Verdict, validate, validate_grandfathered,
+  Block, Channel, Clearance, Edge, Fault, Mask, Neighbor, Raster, Verdict, validate,
+  validate_grandfathered,
 }
-import ./samples { steps }
+import ./samples { lower, steps, upper }
 
 type Frequency = Int where 0 <= it <= 40
 type Reach = Int where 0 <= it <= 6
@@ -18,24 +20,6 @@ data Planned {
   below: (Reach, Reach),
   above: (Reach, Reach),
   is_cleared: Bool,
-}
-
-type Rule = raster | mask | edge | neighbor
-
-fn rule_of(fault: Fault) -> Rule {
-  match fault {
-    :off_raster(_) => :raster
-    :mask_too_narrow => :mask
-    :crosses_edge(_, _) | :outside_edge(_) | :no_blocks => :edge
-    :overlaps(_) => :neighbor
-  }
-}
-
-fn rules_named(verdict: Verdict) -> Set<Rule> {
-  match verdict {
-    :accepted => Set()
-    :rejected(faults) => Set.of(faults.map(rule_of))
-  }
 }
 
 // The half hertz that a channel's necessary bandwidth takes up.
@@ -57,35 +41,112 @@ fn masked(channel: Channel) -> Set<Int> {
   slivers
 }
 
-// Returns the rules that each channel breaks.
-fn model(
-  blocks: [Block],
-  raster: Raster,
-  plan: [Channel],
-  cleared: [Clearance],
-) -> List<Set<Rule>> {
-  points = List.filled_by(81, i => raster.origin + (i - 40) * raster.spacing)
-  var taken = Set<Int>(), all_broken = List<Set<Rule>>()
-  for channel in plan {
-    is_cleared = cleared.any(each => each.name == channel.name and each.center == channel.center)
-    is_licensed = blocks.any(block => {
-      block.low <= channel.center <= block.high
-        and masked(channel).all(sliver => 2 * block.low <= sliver < 2 * block.high)
-    })
+fn has_center(block: Block, center: Int) -> Bool { block.low <= center <= block.high }
 
-    var broken = Set<Rule>()
-    if not points.has(channel.center) and not is_cleared { _ = broken.add(:raster) }
-    if not masked(channel).has_all(needed(channel)) { _ = broken.add(:mask) }
-    if not is_licensed { _ = broken.add(:edge) }
-    if taken.has_any(needed(channel)) { _ = broken.add(:neighbor) }
-    if broken.is_empty() { taken.add_all(needed(channel)) }
-    all_broken.push(broken)
+fn edge_faults(blocks: [Block], channel: Channel) -> List<Fault> {
+  slivers = masked(channel)
+  around = blocks.filter(block => has_center(block, channel.center))
+  if around.any(block => slivers.all(sliver => 2 * block.low <= sliver < 2 * block.high)) {
+    return []
   }
 
-  all_broken
+  if around.first() is some(block) {
+    under = slivers.count(sliver => sliver < 2 * block.low) / 2
+    over = slivers.count(sliver => sliver >= 2 * block.high) / 2
+    var faults = List<Fault>()
+    if under > 0 { faults.push(:crosses_edge(lower(block), under)) }
+    if over > 0 { faults.push(:crosses_edge(upper(block), over)) }
+    return faults
+  }
+
+  // This walks outward from the center until it meets an edge.
+  for away in 1..=40 {
+    for block in blocks {
+      if block.low == channel.center + away { return [:outside_edge(lower(block))] }
+      if block.high == channel.center - away { return [:outside_edge(upper(block))] }
+    }
+  }
+
+  [:no_blocks]
 }
 
-test "each verdict names just the rules that the model finds broken" (
+// `owners` has the position of the accepted channel that takes up each half hertz.
+fn neighbor_faults(plan: [Channel], owners: Map<Int, Size>, channel: Channel) -> List<Fault> {
+  met = needed(channel).keys().sorted().filter_map(sliver => owners.get(sliver))
+  below = met.filter(position => plan[position].center <= channel.center)
+  above = met.filter(position => plan[position].center > channel.center)
+  (below.last_items(1) + above.first_items(1)).map(position => Fault.overlaps(Neighbor {
+    position,
+    name: plan[position].name,
+  }))
+}
+
+fn model(blocks: [Block], raster: Raster, plan: [Channel], cleared: [Clearance]) -> List<Verdict> {
+  points = List.filled_by(81, i => raster.origin + (i - 40) * raster.spacing)
+  var owners = Map<Int, Size>(), verdicts = List<Verdict>()
+  for position, channel in plan {
+    is_cleared = cleared.any(each => each.name == channel.name and each.center == channel.center)
+    point_below = points.last_where(point => point <= channel.center) else panic("too few points")
+
+    var faults = List<Fault>()
+    if point_below != channel.center and not is_cleared {
+      faults.push(:off_raster(channel.center - point_below))
+    }
+
+    if not masked(channel).has_all(needed(channel)) { faults.push(:mask_too_narrow) }
+    faults.append(edge_faults(blocks, channel) + neighbor_faults(plan, owners, channel))
+    if faults.is_empty() {
+      for sliver in needed(channel) { owners[sliver] = position }
+      verdicts.push(:accepted)
+    } else {
+      verdicts.push(:rejected(faults))
+    }
+  }
+
+  verdicts
+}
+
+// Moves the model's 0 Hz to `start`, and stretches each of its hertz to `unit`.
+data Scale { start: Int, unit: Int }
+
+const as_modeled = Scale { start: 0, unit: 1 }
+const repeaters = Scale { start: 442_000_000, unit: 6_250 }
+const microwave = Scale { start: 71_000_000_000, unit: 125_000_001 }
+
+fn Scale.at(self, frequency: Int) -> Int { @start + frequency * @unit }
+
+fn Scale.block(self, block: Block) -> Block {
+  Block { ..block, low: @at(block.low), high: @at(block.high) }
+}
+
+fn Scale.edge(self, edge: Edge) -> Edge { Edge { ..edge, block: @block(edge.block) } }
+
+fn Scale.channel(self, channel: Channel) -> Channel {
+  mask = Mask {
+    below: steps(channel.mask.below.map(step => step.reach * @unit)),
+    above: steps(channel.mask.above.map(step => step.reach * @unit)),
+  }
+
+  Channel { ..channel, center: @at(channel.center), bandwidth: channel.bandwidth * @unit, mask }
+}
+
+fn Scale.fault(self, fault: Fault) -> Fault {
+  match fault {
+    :off_raster(offset) => :off_raster(offset * @unit)
+    :crosses_edge(edge, excess) => :crosses_edge(@edge(edge), excess * @unit)
+    :outside_edge(edge) => :outside_edge(@edge(edge))
+    :mask_too_narrow | :no_blocks | :overlaps(_) => fault
+  }
+}
+
+fn Scale.verdict(self, verdict: Verdict) -> Verdict {
+  match verdict {
+    :accepted => :accepted
+    :rejected(faults) => :rejected(faults.map(fault => @fault(fault)))
+  }
+}
+
+test "each verdict is exactly the model's, at any scale" (
   licensed: List<Licensed>,
   origin: Frequency,
   spacing: Narrow,
@@ -101,7 +162,17 @@ test "each verdict names just the rules that the model finds broken" (
     if p.is_cleared { cleared.push(Clearance { name, center: p.center }) }
   }
 
-  expect validate(blocks, raster, plan).map(rules_named) == model(blocks, raster, plan, [])
-  expect validate_grandfathered(blocks, raster, plan, cleared).map(rules_named)
-    == model(blocks, raster, plan, cleared)
+  strict = model(blocks, raster, plan, [])
+  admitting = model(blocks, raster, plan, cleared)
+  for scale in [as_modeled, repeaters, microwave] {
+    real_blocks = blocks.map(block => scale.block(block))
+    real_raster = Raster { origin: scale.at(origin), spacing: spacing * scale.unit }
+    real_plan = plan.map(channel => scale.channel(channel))
+    real_cleared = cleared.map(each => Clearance { ..each, center: scale.at(each.center) })
+    expect validate(real_blocks, real_raster, real_plan)
+      == strict.map(verdict => scale.verdict(verdict))
+
+    expect validate_grandfathered(real_blocks, real_raster, real_plan, real_cleared)
+      == admitting.map(verdict => scale.verdict(verdict))
+  }
 }
