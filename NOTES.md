@@ -26,5 +26,5 @@
 - Faults come in the order raster, mask, edges, neighbors, with the lower side first and none twice.
 - Only the nearest neighbor on each side is named. One with the same center counts as being below.
 - A channel whose center is in no block is rejected, even if its mask is empty.
-- A clearance that matches no channel is ignored.
+- A clearance's name has to match exactly, in case too. One that matches no channel is ignored.
 - Names needn't be unique.

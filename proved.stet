@@ -76,6 +76,24 @@ pub proof fn nobody_slips_off_the_raster(
   }
 }
 
+pub proof fn nobody_slips_in_on_anothers_clearance(
+  blocks: [Block],
+  raster: Raster,
+  plan: [Channel],
+  cleared: [Clearance],
+  i: Size,
+) {
+  require i < plan.size
+  require every clearance in cleared {
+    clearance.name != plan[i].name or clearance.center != plan[i].center
+  }
+
+  claim if validate_grandfathered(blocks, raster, plan, cleared)[i] is :accepted {
+    plan[i].center
+      == raster.origin + (plan[i].center - raster.origin) / raster.spacing * raster.spacing
+  }
+}
+
 // Whether some step of a channel's mask covers the spectrum from `hertz` to `hertz + 1`.
 spec fn emits_in(channel: Channel, hertz: Int) -> Bool {
   (any step in channel.mask.below { channel.center - step.reach <= hertz < channel.center })

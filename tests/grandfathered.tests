@@ -17,7 +17,8 @@ test "admitting one channel excuses no other" {
   legacy = channel(1525)
   retuned = Channel { ..legacy, center: 1625 }
   renamed = Channel { ..legacy, name: "newcomer" }
-  expect admitting(legacy, [each(retuned, renamed)]) == [:rejected([:off_raster(25)])]
+  recased = Channel { ..legacy, name: legacy.name.upper_ascii() }
+  expect admitting(legacy, [each(retuned, renamed, recased)]) == [:rejected([:off_raster(25)])]
 }
 
 test "an admitted channel's mask is still checked" {
