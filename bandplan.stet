@@ -95,8 +95,13 @@ fn decide(blocks: [Block], raster: Raster, cleared: [Clearance], plan: [Channel]
     }
 
     faults.append(mask_faults(channel) + edge_faults(blocks, channel))
+
+    // Leaving aside its neighbors, the channel has a fault just if it breaks a rule, and each is
+    // true.
     prove faults.is_empty() == rules.passes_alone(blocks, raster, cleared, channel)
     prove every fault in faults { rules.is_own_fault(blocks, raster, cleared, channel, fault) }
+
+    // One fault doesn't hide another.
     prove rules.has_own_faults(blocks, raster, cleared, channel, faults)
 
     clashes = occupied.clashes(band)
