@@ -66,26 +66,39 @@ limits src/main.stet
 ```
 
 ## What's proved
-These hold for every plan, with or without admissions (rules.stet and proved.stet):
+These hold for every plan, with or without admissions (rules.stet and proved.stet).
+
+What's accepted:
 - An accepted channel's whole mask and necessary bandwidth are inside one licensed block.
-- `Mask.symmetric` puts every step that you give it on both sides, however faint it is.
+  `Mask.symmetric` puts every step that you give it on both sides, however faint it is.
 - No two accepted channels' necessary bandwidths overlap, even by half a hertz.
 - An accepted channel is exactly on the raster, unless you listed its name and center as cleared.
-- `validate` excuses nobody, and the compiler checks that the code which can excuse a channel is only
-  reached through `validate` and the opt-out.
 - Every channel gets a verdict, and one that meets the four rules above is accepted.
-- A rejection gives at least one fault, and each is true. A crossed edge is one of your blocks', and
-  the mask passes it by just the amount given. A named neighbor was accepted, and does overlap.
-- A rejection gives every rule that the channel breaks, and both edges if its mask crosses both.
-- The block that's blamed has the channel's center, or else is the nearest to it. If several are
-  equally near, it's the first.
-- On each side where an accepted, earlier channel overlaps, the nearest is named, and no other.
-- Validation ends, and its arithmetic never overflows.
 
-The proofs take Stet's own libraries, such as its sorted map, to do what they claim.
+What a rejection says:
+- It gives every rule that the channel breaks, and each fault in it is true.
+- The block that it blames is the first of yours that has the channel's center, or else the first of
+  those that are nearest to it.
+- If that block has the center, each of its edges that the mask crosses is named, with just the
+  amount that the mask passes it by.
+- On each side where an accepted, earlier channel overlaps, the nearest is named, and no other.
+
+Validation also ends, and its arithmetic never overflows. `validate` excuses nobody, and the compiler
+checks that the code which can excuse a channel is only reached through `validate` and the opt-out.
+
+### Where the proofs stop
+- They begin at the blocks, steps and channels that you pass, and end at the `Verdict` values.
+  Reading your files comes before that, and the wording of a verdict comes after.
+- They're about calls that return. A plan that's too large for memory panics, and gets no verdicts.
+- They take Stet's own libraries, such as its sorted map, to do what they claim.
+
+## What's checked as your program runs
+The ranges of frequencies and widths, and that a block's `low` is below its `high` (Using it, above).
 
 ## What's only tested
-- The order of a rejection's faults, and that none is given twice.
+- The order of a rejection's faults, and that none is given twice. Whole verdicts are compared with a
+  slow model's, on generated plans at 0 Hz, 442 MHz and 71 GHz.
+- The wording of verdicts, and `Edge.frequency`, which gives the frequency that's printed for an edge.
 - That a ban stops a program's build, and that no other public function takes clearances.
-- The wording of verdicts.
-- Speed. About 200,000 channels in 1,000 blocks took 0.4 seconds and 60 MB.
+- Speed. About 200,000 channels in 1,000 blocks took 0.4 seconds and 60 MB. The test checks how many
+  are accepted, and the time and memory were measured by hand.
