@@ -30,6 +30,22 @@ test "where blocks overlap, any one of them may hold the mask" {
   expect verdict([west, wide], channel(1990)) == :accepted
 }
 
+test "a block that's inside another isn't blamed for edges that the mask may cross" {
+  inner = Block { name: "inner", low: 1920, high: 1980 }
+  blocks = each([inner, west], [west, inner])
+  expect verdict(blocks, channel(1950)) == :accepted
+  expect verdict(blocks, channel(1951)) == :rejected([:crosses_edge(upper(west), 1)])
+}
+
+test "where blocks partly overlap, the edge that leads out of them both is blamed" {
+  wide = Block { name: "wide", low: 1900, high: 2500 }
+  blocks = each([west, wide], [wide, west])
+  mask = Mask { below: steps([50]), above: steps([510]) }
+  expect verdict(blocks, Channel { ..channel(1990), mask }) == :accepted
+  expect verdict(blocks, Channel { ..channel(1991), mask })
+    == :rejected([:crosses_edge(upper(wide), 1)])
+}
+
 test "a center that's in no block is blamed on the nearest edge" {
   expect verdict([west, east], channel(10)) == :rejected([:outside_edge(lower(west))])
   expect verdict([west, east], channel(2040)) == :rejected([:outside_edge(upper(west))])
