@@ -4,7 +4,7 @@
 must be proved
 
 import ./bandplan {
-  Block, Channel, Clearance, Mask, Raster, Step, validate, validate_grandfathered,
+  Block, Channel, Clearance, Edge, Mask, Raster, Step, Width, validate, validate_grandfathered,
 }
 
 pub proof fn admitting_nobody_changes_nothing(blocks: [Block], raster: Raster, plan: [Channel]) {
@@ -93,6 +93,36 @@ pub proof fn nobody_slips_in_on_anothers_clearance(
       == raster.origin + (plan[i].center - raster.origin) / raster.spacing * raster.spacing
   }
 }
+
+// Where blocks overlap, an edge isn't at fault if another block carries on past it, and has all of
+// the mask that the edge's own block has.
+pub proof fn no_edge_is_blamed_that_may_be_crossed(
+  blocks: [Block],
+  raster: Raster,
+  plan: [Channel],
+  cleared: [Clearance],
+  i: Size,
+  edge: Edge,
+  excess: Width,
+  other: Block,
+) {
+  require i < plan.size, blocks.has(other), other.low <= plan[i].center <= other.high
+  require match edge.side {
+    :lower => licenses(other, edge.block.low - 1)
+    :upper => licenses(other, edge.block.high)
+  }
+
+  require every hertz: Int {
+    if emits_in(plan[i], hertz) and licenses(edge.block, hertz) { licenses(other, hertz) }
+  }
+
+  claim if validate_grandfathered(blocks, raster, plan, cleared)[i] is :rejected(faults) {
+    not faults.has(:crosses_edge(edge, excess))
+  }
+}
+
+// Whether a block has the spectrum from `hertz` to `hertz + 1`.
+spec fn licenses(block: Block, hertz: Int) -> Bool { block.low <= hertz < block.high }
 
 // Whether some step of a channel's mask covers the spectrum from `hertz` to `hertz + 1`.
 spec fn emits_in(channel: Channel, hertz: Int) -> Bool {
