@@ -22,7 +22,8 @@
 
 ## Other rules
 - Blocks may be listed in any order, and may overlap. It's enough that any one holds the mask.
-- If several blocks have a rejected channel's center, or are equally near it, the first is named.
+- Of the blocks that have a rejected channel's center, the one that holds the most of its mask is
+  named. If none has it, the nearest is. A tie goes to the one that's listed first.
 - Faults come in the order raster, mask, edges, neighbors, with the lower side first and none twice.
 - Only the nearest neighbor on each side is named. One with the same center counts as being below.
 - A channel whose center is in no block is rejected, even if its mask is empty.

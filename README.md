@@ -77,10 +77,10 @@ What's accepted:
 
 What a rejection says:
 - It gives every rule that the channel breaks, and each fault in it is true.
-- The block that it blames is the first of yours that has the channel's center, or else the first of
-  those that are nearest to it.
-- If that block has the center, each of its edges that the mask crosses is named, with just the
-  amount that the mask passes it by.
+- Of your blocks that have the channel's center, it blames the one that holds the most of the mask,
+  and so none if one holds it all. Each of that block's edges that the mask crosses is named, with
+  just the amount that the mask passes it by.
+- If no block has the center, it names the nearest edge. A tie between blocks goes to the first.
 - On each side where an accepted, earlier channel overlaps, the nearest is named, and no other.
 
 Validation also ends, and its arithmetic never overflows. `validate` excuses nobody, and the compiler

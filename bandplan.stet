@@ -7,7 +7,7 @@ must only panic explicitly
 must terminate
 
 import ./channels { mask_covers_bandwidth, reach }
-import ./licenses { fits_a_block, holds, nearest_block }
+import ./licenses { best_block, fits_a_block, holds }
 import ./occupancy { Band, Occupancy }
 import ./rasters
 import ./rules
@@ -151,7 +151,7 @@ fn edge_faults(blocks: [Block], channel: Channel) -> List<Fault> {
   claim rules.has_edge_faults(blocks, channel, result)
 
   if fits_a_block(blocks, channel) { return [] }
-  block = nearest_block(blocks, channel.center) else return [:no_blocks]
+  block = best_block(blocks, channel) else return [:no_blocks]
   lower = Edge { block, side: :lower }
   upper = Edge { block, side: :upper }
   if channel.center < block.low { return [:outside_edge(lower)] }

@@ -34,10 +34,22 @@ pub fn fits_a_block(blocks: [Block], channel: Channel) -> Bool {
   blocks.any(block => below <= channel.center - block.low and above <= block.high - channel.center)
 }
 
-// Returns the first block that has the frequency, or else the first of those that are nearest to
-// it.
-pub fn nearest_block(blocks: [Block], frequency: Hertz) -> read Block? {
-  blocks.min_by(block => max(0, max(block.low - frequency, frequency - block.high)))
+// Of the blocks that have a channel's center, returns the one that holds the most of its mask. If
+// there are none, returns the nearest block. A tie goes to the first.
+pub fn best_block(blocks: [Block], channel: Channel) -> read Block? {
+  below = reach(channel.mask.below)
+  above = reach(channel.mask.above)
+  blocks.max_by(block => {
+    room_below = channel.center - block.low
+    room_above = block.high - channel.center
+
+    // A block that hasn't the center scores less than 0, by how far away it is.
+    if room_below < 0 or room_above < 0 {
+      min(room_below, room_above)
+    } else {
+      min(below, room_below) + min(above, room_above)
+    }
+  })
 }
 
 pub spec fn holds(block: Block, channel: Channel) -> Bool {

@@ -6,6 +6,7 @@ must be proved
 import ./bandplan {
   Block, Channel, Clearance, Edge, Mask, Raster, Step, Width, validate, validate_grandfathered,
 }
+import ./channels { reach }
 
 pub proof fn admitting_nobody_changes_nothing(blocks: [Block], raster: Raster, plan: [Channel]) {
   claim validate(blocks, raster, plan) == validate_grandfathered(blocks, raster, plan, [])
@@ -119,6 +120,13 @@ pub proof fn no_edge_is_blamed_that_may_be_crossed(
   claim if validate_grandfathered(blocks, raster, plan, cleared)[i] is :rejected(faults) {
     not faults.has(:crosses_edge(edge, excess))
   }
+
+  // `other` has the two ends of what the edge's block has of the mask, so it has more in all.
+  spec channel = plan[i]
+  spec lowest = max(edge.block.low, channel.center - reach(channel.mask.below))
+  spec highest = min(edge.block.high, channel.center + reach(channel.mask.above)) - 1
+  prove if lowest < channel.center { emits_in(channel, lowest) }
+  prove if highest >= channel.center { emits_in(channel, highest) }
 }
 
 // Whether a block has the spectrum from `hertz` to `hertz + 1`.

@@ -97,13 +97,13 @@ pub spec fn is_own_fault(
 
 pub spec fn is_edge_fault(blocks: [Block], channel: Channel, fault: Fault) -> Bool {
   match fault {
-    :crosses_edge(edge, excess) => is_nearest(blocks, channel.center, edge.block)
+    :crosses_edge(edge, excess) => is_to_blame(blocks, channel, edge.block)
       and edge.block.low <= channel.center <= edge.block.high
       and match edge.side {
         :lower => channel.center - reach(channel.mask.below) == edge.block.low - excess
         :upper => channel.center + reach(channel.mask.above) == edge.block.high + excess
       }
-    :outside_edge(edge) => is_nearest(blocks, channel.center, edge.block)
+    :outside_edge(edge) => is_to_blame(blocks, channel, edge.block)
       and not (any block in blocks { block.low <= channel.center <= block.high })
       and match edge.side {
         :lower => channel.center < edge.block.low
@@ -139,7 +139,7 @@ pub spec fn has_edge_faults(blocks: [Block], channel: Channel, faults: [Fault]) 
   }
 
   every block in blocks {
-    if is_nearest(blocks, channel.center, block) {
+    if is_to_blame(blocks, channel, block) {
       (block.low <= channel.center - reach(channel.mask.below) or has_crossing(faults, :lower))
         and (channel.center + reach(channel.mask.above) <= block.high
           or has_crossing(faults, :upper))
@@ -151,13 +151,13 @@ spec fn has_crossing(faults: [Fault], side: Side) -> Bool {
   any fault in faults { fault is :crosses_edge(edge, _) and edge.side == side }
 }
 
-// Whether a block is the one to blame for a center. No block is nearer to it, and none that's
-// listed earlier is as near.
-pub spec fn is_nearest(blocks: [Block], center: Int, block: Block) -> Bool {
+// Whether a block is the one to blame for a channel. No block suits it better, and none that's
+// listed earlier suits it as well.
+pub spec fn is_to_blame(blocks: [Block], channel: Channel, block: Block) -> Bool {
   any at in 0..blocks.size {
     blocks[at] == block
-      and (every other in blocks { distance(block, center) <= distance(other, center) })
-      and every earlier in 0..at { distance(block, center) < distance(blocks[earlier], center) }
+      and (every other in blocks { not suits_better(other, block, channel) })
+      and every earlier in 0..at { suits_better(block, blocks[earlier], channel) }
   }
 }
 
@@ -207,6 +207,18 @@ pub spec fn is_cleared(cleared: [Clearance], channel: Channel) -> Bool {
   any clearance in cleared {
     clearance.name == channel.name and clearance.center == channel.center
   }
+}
+
+// Whether `a` is nearer than `b` to a channel's center, or both have it and less of the mask is
+// outside `a`.
+spec fn suits_better(a: Block, b: Block, channel: Channel) -> Bool {
+  distance(a, channel.center) < distance(b, channel.center)
+    or (distance(a, channel.center) == 0 and overhang(a, channel) < overhang(b, channel))
+}
+
+spec fn overhang(block: Block, channel: Channel) -> Int {
+  max(0, block.low - (channel.center - reach(channel.mask.below)))
+    + max(0, channel.center + reach(channel.mask.above) - block.high)
 }
 
 spec fn distance(block: Block, frequency: Int) -> Int {

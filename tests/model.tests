@@ -43,14 +43,13 @@ fn masked(channel: Channel) -> Set<Int> {
 
 fn has_center(block: Block, center: Int) -> Bool { block.low <= center <= block.high }
 
+fn has_sliver(block: Block, sliver: Int) -> Bool { 2 * block.low <= sliver < 2 * block.high }
+
 fn edge_faults(blocks: [Block], channel: Channel) -> List<Fault> {
   slivers = masked(channel)
   around = blocks.filter(block => has_center(block, channel.center))
-  if around.any(block => slivers.all(sliver => 2 * block.low <= sliver < 2 * block.high)) {
-    return []
-  }
-
-  if around.first() is some(block) {
+  best = around.min_by(block => slivers.count(sliver => not has_sliver(block, sliver)))
+  if best is some(block) {
     under = slivers.count(sliver => sliver < 2 * block.low) / 2
     over = slivers.count(sliver => sliver >= 2 * block.high) / 2
     var faults = List<Fault>()
