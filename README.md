@@ -76,7 +76,8 @@ What's accepted:
 - Every channel gets a verdict, and one that meets the four rules above is accepted.
 
 What a rejection says:
-- It gives every rule that the channel breaks, and each fault in it is true.
+- It gives every rule that the channel breaks, in the order above. Each fault in it is true, and none
+  is given twice.
 - Of your blocks that have the channel's center, it blames the one that holds the most of the mask,
   and so none if one holds it all. Each of that block's edges that the mask crosses is named, with
   just the amount that the mask passes it by.
@@ -96,8 +97,8 @@ checks that the code which can excuse a channel is only reached through `validat
 The ranges of frequencies and widths, and that a block's `low` is below its `high` (Using it, above).
 
 ## What's only tested
-- The order of a rejection's faults, and that none is given twice. Whole verdicts are compared with a
-  slow model's, on generated plans at 0 Hz, 442 MHz and 71 GHz.
+- That the claims say what was meant. Whole verdicts are compared with a slow model's, on generated
+  plans at 0 Hz, 442 MHz and 71 GHz.
 - The wording of verdicts, and `Edge.frequency`, which gives the frequency that's printed for an edge.
 - That a ban stops a program's build, and that no other public function takes clearances.
 - Speed. About 200,000 channels in 1,000 blocks took 0.4 seconds and 60 MB. The test checks how many

@@ -104,6 +104,8 @@ fn decide(blocks: [Block], raster: Raster, cleared: [Clearance], plan: [Channel]
     // One fault doesn't hide another.
     prove rules.has_own_faults(blocks, raster, cleared, channel, faults)
 
+    prove rules.is_in_order(plan, position, faults)
+
     clashes = occupied.clashes(band)
     prove every i in 0..position {
       if decided[i] is :accepted { occupied.has(band_at(plan, i)) }
@@ -112,6 +114,7 @@ fn decide(blocks: [Block], raster: Raster, cleared: [Clearance], plan: [Channel]
     prove clashes.is_empty() == rules.is_clear(plan, decided, position)
     faults.append(clashes.map(other => overlap_fault(plan, other.position)))
     prove rules.has_neighbor_faults(plan, decided, position, faults)
+    prove rules.is_in_order(plan, position, faults)
 
     if faults.is_empty() {
       occupied.add(band)
@@ -149,6 +152,10 @@ fn edge_faults(blocks: [Block], channel: Channel) -> List<Fault> {
   claim result.is_empty() == any block in blocks { holds(block, channel) }
   claim every fault in result { rules.is_edge_fault(blocks, channel, fault) }
   claim rules.has_edge_faults(blocks, channel, result)
+  claim result.size <= 1
+    or (result is [:crosses_edge(first, _), :crosses_edge(second, _)]
+      and first.side is :lower
+      and second.side is :upper)
 
   if fits_a_block(blocks, channel) { return [] }
   block = best_block(blocks, channel) else return [:no_blocks]

@@ -45,6 +45,9 @@ pub fn Occupancy.clashes(self, band: Band) -> List<Band> {
     }
   }
 
+  claim result.size <= 1
+    or (result.size == 2 and result[0].center <= band.center < result[1].center)
+
   var found = List<Band>()
   if @at_or_below(band.center) is some(lower) and overlaps(band, lower) { found.push(lower) }
   if @above(band.center) is some(upper) and overlaps(band, upper) { found.push(upper) }

@@ -20,7 +20,8 @@ pub spec fn is_right(
     == (passes_alone(blocks, raster, cleared, plan[position]) and is_clear(plan, decided, position))
 }
 
-// Whether a channel's verdict, if it's a rejection, gives some faults and only true ones.
+// Whether a channel's verdict, if it's a rejection, gives some faults, in order, and only true
+// ones.
 pub spec fn is_explained(
   blocks: [Block],
   raster: Raster,
@@ -32,7 +33,7 @@ pub spec fn is_explained(
   require 0 <= position < plan.size, position < decided.size
 
   :rejected(faults) = decided[position] else return true
-  not faults.is_empty() and every fault in faults {
+  not faults.is_empty() and is_in_order(plan, position, faults) and every fault in faults {
     if fault is :overlaps(neighbor) {
       is_in_the_way(plan, decided, position, neighbor)
     } else {
@@ -201,6 +202,32 @@ pub spec fn is_in_the_way(
       not (decided[earlier] is :accepted
         and is_between(plan[earlier], plan[neighbor.position], plan[position]))
     }
+}
+
+// Whether the faults of the channel at `position` are in order, with none given twice.
+pub spec fn is_in_order(plan: [Channel], position: Int, faults: [Fault]) -> Bool {
+  require 0 <= position < plan.size
+
+  every i in 1..faults.size {
+    rank(plan, position, faults[i - 1]) < rank(plan, position, faults[i])
+  }
+}
+
+spec fn rank(plan: [Channel], position: Int, fault: Fault) -> Int {
+  require 0 <= position < plan.size
+
+  match fault {
+    :off_raster(_) => 0
+    :mask_too_narrow => 1
+    :outside_edge(_) | :no_blocks => 2
+    :crosses_edge(edge, _) => if edge.side is :lower { 2 } else { 3 }
+    :overlaps(neighbor) => if neighbor.position < position
+        and is_above(plan[neighbor.position], plan[position]) {
+      5
+    } else {
+      4
+    }
+  }
 }
 
 pub spec fn is_cleared(cleared: [Clearance], channel: Channel) -> Bool {
