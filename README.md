@@ -99,6 +99,7 @@ The ranges of frequencies and widths, and that a block's `low` is below its `hig
 ## What's only tested
 - That the claims say what was meant. Whole verdicts are compared with a slow model's, on generated
   plans at 0 Hz, 442 MHz and 71 GHz.
+- That a value which is out of range does stop the program.
 - The wording of verdicts, and `Edge.frequency`, which gives the frequency that's printed for an edge.
 - That a ban stops a program's build, and that no other public function takes clearances.
 - Speed. About 200,000 channels in 1,000 blocks took 0.4 seconds and 60 MB. The test checks how many
