@@ -42,6 +42,7 @@ A channel is accepted if it meets all of these rules:
 - **Mask.** Its mask covers its necessary bandwidth. For uneven sides, write `Mask { below, above }`.
 - **Edges.** One block holds its whole mask, however faint the outer steps are. The mask may end
   exactly on an edge. Blocks that touch aren't joined, so list them as one if you may use them as one.
+  Where blocks overlap, the mask may cross one's edge if another holds all of it.
 - **Neighbors.** Its necessary bandwidth overlaps no accepted channel that's earlier in the list, so
   list channels that are already on the air first. Bandwidths may touch, and masks may overlap.
 
@@ -51,14 +52,15 @@ panics there. So test numbers from a file first, by `Hertz.of(n)`, `Width.of(n)`
 
 ## Grandfathered channels
 To admit old channels that are off the raster, list each by its name and center. They're excused from
-the raster, and from nothing else.
+the raster, and from nothing else. They get no priority over their neighbors, so list them first.
 
 ```stet
 cleared = [bandplan.Clearance { name: "Old Mill", center: 442_055_000 }]
 verdicts = bandplan.validate_grandfathered(blocks, raster, plan, cleared)
 ```
 That call is an opt-out. To ban it, add this `nobody` line to your program's `limits` block in
-package.stet. The program then won't build if it uses the call.
+package.stet. The program then won't build if it uses the call. If your project has several programs,
+add the line to each one's block.
 
 ```text
 limits src/main.stet
@@ -88,8 +90,9 @@ Validation also ends, and its arithmetic never overflows. `validate` excuses nob
 checks that the code which can excuse a channel is only reached through `validate` and the opt-out.
 
 ### Where the proofs stop
-- They begin at the blocks, steps and channels that you pass, and end at the `Verdict` values.
-  Reading your files comes before that, and the wording of a verdict comes after.
+- They begin at the blocks, raster, steps and channels that you pass, and end at the `Verdict` values.
+  Reading your files comes before that, and the wording of a verdict comes after. So a ban doesn't
+  stop a program from passing a finer raster than the real one.
 - They're about calls that return. A plan that's too large for memory panics, and gets no verdicts.
 - They take Stet's own libraries, such as its sorted map, to do what they claim.
 
@@ -103,4 +106,4 @@ The ranges of frequencies and widths, and that a block's `low` is below its `hig
 - The wording of verdicts, and `Edge.frequency`, which gives the frequency that's printed for an edge.
 - That a ban stops a program's build, and that no other public function takes clearances.
 - Speed. About 200,000 channels in 1,000 blocks took 0.4 seconds and 60 MB. The test checks how many
-  are accepted, and the time and memory were measured by hand.
+  are accepted, and the time and memory were measured by hand. Time grows with channels times blocks.
