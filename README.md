@@ -38,7 +38,9 @@ A verdict is `:accepted` or `:rejected(faults)`, and verdicts.stet lists the fau
 a longer example, which `stet build demo/main.stet -o tmp/demo` builds.
 
 A channel is accepted if it meets all of these rules:
-- **Raster.** Its center is the raster's origin, plus or minus a whole number of spacings.
+- **Raster.** Its center is the raster's origin, plus or minus a whole number of spacings. A block
+  may have its own, as in `Block { name, low, high, raster }`, and one that hasn't uses the plan's. The
+  raster that counts is that of a block which holds the channel's whole mask, and any such block will do.
 - **Mask.** Its mask covers its necessary bandwidth. For uneven sides, write `Mask { below, above }`.
 - **Edges.** One block holds its whole mask, however faint the outer steps are. The mask may end
   exactly on an edge. Blocks that touch aren't joined, so list them as one if you may use them as one.

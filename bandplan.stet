@@ -7,7 +7,7 @@ must only panic explicitly
 must terminate
 
 import ./channels { mask_covers_bandwidth, reach }
-import ./licenses { best_block, fits_a_block, holds }
+import ./licenses { best_block, find_holder, fits_on_a_raster }
 import ./occupancy { Band, Occupancy }
 import ./rasters
 import ./rules
@@ -67,6 +67,7 @@ fn decide(blocks: [Block], raster: Raster, cleared: [Clearance], plan: [Channel]
   claim every i in 0..plan.size { rules.is_complete(blocks, raster, cleared, plan, result, i) }
 
   excused = Set.of(cleared)
+  rasters_vary = blocks.any(block => block.raster is not none)
   var occupied = Occupancy.new(), decided = List<Verdict>()
   for position, channel in plan {
     invariant decided.size == position
@@ -89,21 +90,9 @@ fn decide(blocks: [Block], raster: Raster, cleared: [Clearance], plan: [Channel]
     }
 
     band = band_at(plan, position)
-    var faults = List<Fault>()
-    if not excused.has(Clearance { name: channel.name, center: channel.center }) {
-      faults.append(raster_faults(raster, channel))
-    }
-
-    faults.append(mask_faults(channel) + edge_faults(blocks, channel))
-
-    // Leaving aside its neighbors, the channel has a fault just if it breaks a rule, and each is
-    // true.
-    prove faults.is_empty() == rules.passes_alone(blocks, raster, cleared, channel)
-    prove every fault in faults { rules.is_own_fault(blocks, raster, cleared, channel, fault) }
-
-    // One fault doesn't hide another.
-    prove rules.has_own_faults(blocks, raster, cleared, channel, faults)
-
+    is_excused = excused.has(Clearance { name: channel.name, center: channel.center })
+    prove is_excused == rules.is_cleared(cleared, channel)
+    var faults = own_faults(blocks, raster, rasters_vary, is_excused, channel)
     prove rules.is_in_order(plan, position, faults)
 
     clashes = occupied.clashes(band)
@@ -139,6 +128,43 @@ fn overlap_fault(plan: [Channel], position: Size) -> Fault {
   :overlaps(Neighbor { position, name: plan[position].name })
 }
 
+// Returns a channel's faults, leaving aside its neighbors. `rasters_vary` only saves a search.
+fn own_faults(
+  blocks: [Block],
+  raster: Raster,
+  rasters_vary: Bool,
+  is_excused: Bool,
+  channel: Channel,
+) -> List<Fault> {
+  proved require rasters_vary == any block in blocks { block.raster is not none }
+
+  claim result.is_empty() == rules.passes_alone(blocks, raster, is_excused, channel)
+  claim every fault in result {
+    rules.is_own_fault(blocks, raster, is_excused, channel, fault)
+  }
+
+  claim rules.has_own_faults(blocks, raster, is_excused, channel, result)
+  claim rules.are_own_faults_in_order(result)
+
+  if find_holder(blocks, channel) is some(first) {
+    if is_excused or (rasters_vary and fits_on_a_raster(blocks[first..], raster, channel)) {
+      return mask_faults(channel)
+    }
+
+    return raster_faults(blocks[first].raster else raster, channel) + mask_faults(channel)
+  }
+
+  blamed = best_block(blocks, channel)
+  var faults = List<Fault>()
+  if not is_excused {
+    faults.append(raster_faults(blamed?.raster else raster, channel))
+  }
+
+  faults.append(mask_faults(channel))
+  faults.append(if blamed is some(block) { edge_faults(block, channel) } else { [:no_blocks] })
+  faults
+}
+
 fn raster_faults(raster: Raster, channel: Channel) -> List<Fault> {
   offset = rasters.offset(raster, channel.center)
   if offset == 0 { [] } else { [:off_raster(offset)] }
@@ -148,17 +174,7 @@ fn mask_faults(channel: Channel) -> List<Fault> {
   if mask_covers_bandwidth(channel) { [] } else { [:mask_too_narrow] }
 }
 
-fn edge_faults(blocks: [Block], channel: Channel) -> List<Fault> {
-  claim result.is_empty() == any block in blocks { holds(block, channel) }
-  claim every fault in result { rules.is_edge_fault(blocks, channel, fault) }
-  claim rules.has_edge_faults(blocks, channel, result)
-  claim result.size <= 1
-    or (result is [:crosses_edge(first, _), :crosses_edge(second, _)]
-      and first.side is :lower
-      and second.side is :upper)
-
-  if fits_a_block(blocks, channel) { return [] }
-  block = best_block(blocks, channel) else return [:no_blocks]
+fn edge_faults(block: Block, channel: Channel) -> List<Fault> {
   lower = Edge { block, side: :lower }
   upper = Edge { block, side: :upper }
   if channel.center < block.low { return [:outside_edge(lower)] }

@@ -1,9 +1,11 @@
 // Licensed blocks, and the rule that a mask has to stay inside one.
 
 import ./channels { Channel, Hertz, reach }
+import ./rasters { Raster }
 
-// The spectrum from `low` to `high`. A mask may end exactly on either edge.
-pub data Block { name: Text, low: Hertz, high: Hertz } where low < high
+// The spectrum from `low` to `high`. A mask may end exactly on either edge. A block that has no
+// raster of its own uses the plan's.
+pub data Block { name: Text, low: Hertz, high: Hertz, raster: Raster? = none } where low < high
 
 pub type Side = lower | upper
 
@@ -22,16 +24,27 @@ Edge is Shown {
   }
 }
 
-// Whether one block holds a channel's whole mask. Blocks that touch aren't joined, since a mask
-// that lies in both crosses an edge.
-pub fn fits_a_block(blocks: [Block], channel: Channel) -> Bool {
-  claim result == any block in blocks { holds(block, channel) }
-
+// Returns the position of the first block that holds a channel's whole mask. Blocks that touch
+// aren't joined, since a mask that lies in both crosses an edge.
+pub fn find_holder(blocks: [Block], channel: Channel) -> Size? {
   below = reach(channel.mask.below)
   above = reach(channel.mask.above)
+  blocks.find_where(block => has_room(block, channel.center, below, above))
+}
 
-  // The distances to the edges can't overflow, though the mask's own ends could.
-  blocks.any(block => below <= channel.center - block.low and above <= block.high - channel.center)
+// Whether one block both holds a channel's whole mask, and has its center on the raster.
+pub fn fits_on_a_raster(blocks: [Block], plan_raster: Raster, channel: Channel) -> Bool {
+  below = reach(channel.mask.below)
+  above = reach(channel.mask.above)
+  blocks.any(
+    block => has_room(block, channel.center, below, above)
+      and rasters.offset(block.raster else plan_raster, channel.center) == 0
+  )
+}
+
+// The distances to the edges can't overflow, though the mask's own ends could.
+fn has_room(block: Block, center: Hertz, below: Hertz, above: Hertz) -> Bool {
+  below <= center - block.low and above <= block.high - center
 }
 
 // Of the blocks that have a channel's center, returns the one that holds the most of its mask. If

@@ -72,8 +72,7 @@ pub proof fn nobody_slips_off_the_raster(
   require i < plan.size
 
   claim if validate(blocks, raster, plan)[i] is :accepted {
-    plan[i].center
-      == raster.origin + (plan[i].center - raster.origin) / raster.spacing * raster.spacing
+    any block in blocks { is_at_home(plan[i], block, raster) }
   }
 }
 
@@ -90,8 +89,7 @@ pub proof fn nobody_slips_in_on_anothers_clearance(
   }
 
   claim if validate_grandfathered(blocks, raster, plan, cleared)[i] is :accepted {
-    plan[i].center
-      == raster.origin + (plan[i].center - raster.origin) / raster.spacing * raster.spacing
+    any block in blocks { is_at_home(plan[i], block, raster) }
   }
 }
 
@@ -131,6 +129,16 @@ pub proof fn no_edge_is_blamed_that_may_be_crossed(
 
 // Whether a block has the spectrum from `hertz` to `hertz + 1`.
 spec fn licenses(block: Block, hertz: Int) -> Bool { block.low <= hertz < block.high }
+
+// Whether one block has both all of a channel's mask, and a raster point at its center.
+spec fn is_at_home(channel: Channel, block: Block, plan_raster: Raster) -> Bool {
+  raster = block.raster else plan_raster
+  channel.center
+      == raster.origin + (channel.center - raster.origin) / raster.spacing * raster.spacing
+    and every hertz: Int {
+      if emits_in(channel, hertz) { licenses(block, hertz) }
+    }
+}
 
 // Whether some step of a channel's mask covers the spectrum from `hertz` to `hertz + 1`.
 spec fn emits_in(channel: Channel, hertz: Int) -> Bool {

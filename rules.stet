@@ -17,7 +17,8 @@ pub spec fn is_right(
   require 0 <= position < plan.size, position < decided.size
 
   (decided[position] is :accepted)
-    == (passes_alone(blocks, raster, cleared, plan[position]) and is_clear(plan, decided, position))
+    == (passes_alone(blocks, raster, is_cleared(cleared, plan[position]), plan[position])
+      and is_clear(plan, decided, position))
 }
 
 // Whether a channel's verdict, if it's a rejection, gives some faults, in order, and only true
@@ -37,7 +38,7 @@ pub spec fn is_explained(
     if fault is :overlaps(neighbor) {
       is_in_the_way(plan, decided, position, neighbor)
     } else {
-      is_own_fault(blocks, raster, cleared, plan[position], fault)
+      is_own_fault(blocks, raster, is_cleared(cleared, plan[position]), plan[position], fault)
     }
   }
 }
@@ -54,7 +55,7 @@ pub spec fn is_complete(
   require 0 <= position < plan.size, position < decided.size
 
   :rejected(faults) = decided[position] else return true
-  has_own_faults(blocks, raster, cleared, plan[position], faults)
+  has_own_faults(blocks, raster, is_cleared(cleared, plan[position]), plan[position], faults)
     and has_neighbor_faults(plan, decided, position, faults)
 }
 
@@ -62,12 +63,12 @@ pub spec fn is_complete(
 pub spec fn passes_alone(
   blocks: [Block],
   raster: Raster,
-  cleared: [Clearance],
+  is_excused: Bool,
   channel: Channel,
 ) -> Bool {
-  (is_on(raster, channel.center) or is_cleared(cleared, channel))
-    and has_full_mask(channel)
-    and any block in blocks { holds(block, channel) }
+  has_full_mask(channel) and any block in blocks {
+    holds(block, channel) and (is_excused or is_on(raster_of(block, raster), channel.center))
+  }
 }
 
 // Whether no accepted channel that's earlier in the plan overlaps the one at `position`.
@@ -83,18 +84,49 @@ pub spec fn is_clear(plan: [Channel], decided: [Verdict], position: Int) -> Bool
 pub spec fn is_own_fault(
   blocks: [Block],
   raster: Raster,
-  cleared: [Clearance],
+  is_excused: Bool,
   channel: Channel,
   fault: Fault,
 ) -> Bool {
   match fault {
-    :off_raster(offset) => offset < raster.spacing
-      and is_on(raster, channel.center - offset)
-      and not is_cleared(cleared, channel)
+    :off_raster(offset) => not is_excused
+      and not is_on_its_raster(blocks, raster, channel)
+      and is_its_offset(blocks, raster, channel, offset)
     :mask_too_narrow => not has_full_mask(channel)
     else => is_edge_fault(blocks, channel, fault)
   }
 }
+
+// Whether a channel is on the raster of a block that holds its mask. If no block does, it's judged
+// by the one that's to blame.
+spec fn is_on_its_raster(blocks: [Block], raster: Raster, channel: Channel) -> Bool {
+  if blocks.is_empty() { return is_on(raster, channel.center) }
+  is_held = any block in blocks { holds(block, channel) }
+  any block in blocks {
+    (if is_held { holds(block, channel) } else { is_to_blame(blocks, channel, block) })
+      and is_on(raster_of(block, raster), channel.center)
+  }
+}
+
+// Whether an offset is measured on the first block that holds a channel's mask, or else on the one
+// that's to blame.
+spec fn is_its_offset(blocks: [Block], raster: Raster, channel: Channel, offset: Int) -> Bool {
+  if blocks.is_empty() { return is_offset(raster, channel.center, offset) }
+  if blocks.first_where(block => holds(block, channel)) is some(first) {
+    return is_offset(raster_of(first, raster), channel.center, offset)
+  }
+
+  any block in blocks {
+    is_to_blame(blocks, channel, block)
+      and is_offset(raster_of(block, raster), channel.center, offset)
+  }
+}
+
+spec fn is_offset(raster: Raster, center: Int, offset: Int) -> Bool {
+  offset < raster.spacing and is_on(raster, center - offset)
+}
+
+pub spec fn raster_of(block: Block, plan_raster: Raster) -> Raster { block.raster else plan_raster }
 
 pub spec fn is_edge_fault(blocks: [Block], channel: Channel, fault: Fault) -> Bool {
   match fault {
@@ -119,12 +151,12 @@ pub spec fn is_edge_fault(blocks: [Block], channel: Channel, fault: Fault) -> Bo
 pub spec fn has_own_faults(
   blocks: [Block],
   raster: Raster,
-  cleared: [Clearance],
+  is_excused: Bool,
   channel: Channel,
   faults: [Fault],
 ) -> Bool {
-  (is_on(raster, channel.center)
-      or is_cleared(cleared, channel)
+  (is_on_its_raster(blocks, raster, channel)
+      or is_excused
       or any fault in faults { fault is :off_raster(_) })
     and (has_full_mask(channel) or faults.has(:mask_too_narrow))
     and has_edge_faults(blocks, channel, faults)
@@ -213,20 +245,30 @@ pub spec fn is_in_order(plan: [Channel], position: Int, faults: [Fault]) -> Bool
   }
 }
 
+// Whether faults that don't name neighbors are in order, with none given twice.
+pub spec fn are_own_faults_in_order(faults: [Fault]) -> Bool {
+  every i in 1..faults.size { own_rank(faults[i - 1]) < own_rank(faults[i]) }
+}
+
 spec fn rank(plan: [Channel], position: Int, fault: Fault) -> Int {
   require 0 <= position < plan.size
 
+  if fault is :overlaps(neighbor)
+      and neighbor.position < position
+      and is_above(plan[neighbor.position], plan[position]) {
+    5
+  } else {
+    own_rank(fault)
+  }
+}
+
+pub spec fn own_rank(fault: Fault) -> Int {
   match fault {
     :off_raster(_) => 0
     :mask_too_narrow => 1
     :outside_edge(_) | :no_blocks => 2
     :crosses_edge(edge, _) => if edge.side is :lower { 2 } else { 3 }
-    :overlaps(neighbor) => if neighbor.position < position
-        and is_above(plan[neighbor.position], plan[position]) {
-      5
-    } else {
-      4
-    }
+    :overlaps(_) => 4
   }
 }
 

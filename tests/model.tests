@@ -12,7 +12,7 @@ type Frequency = Int where 0 <= it <= 40
 type Reach = Int where 0 <= it <= 6
 type Narrow = Int where 1 <= it <= 5
 
-data Licensed { low: Frequency, extra_width: Frequency }
+data Licensed { low: Frequency, extra_width: Frequency, raster: (Frequency, Narrow)? }
 
 data Planned {
   center: Frequency,
@@ -20,6 +20,11 @@ data Planned {
   below: (Reach, Reach),
   above: (Reach, Reach),
   is_cleared: Bool,
+}
+
+fn Licensed.block(self) -> Block {
+  raster = @raster.map(((origin, spacing)) => Raster { origin, spacing })
+  Block { name: "", low: @low, high: @low + 1 + @extra_width, raster }
 }
 
 // The half hertz that a channel's necessary bandwidth takes up.
@@ -69,6 +74,22 @@ fn edge_faults(blocks: [Block], channel: Channel) -> List<Fault> {
   [:no_blocks]
 }
 
+fn offset(raster: Raster, center: Int) -> Int {
+  points = List.filled_by(81, i => raster.origin + (i - 40) * raster.spacing)
+  center - (points.last_where(point => point <= center) else panic("too few points"))
+}
+
+fn raster_faults(blocks: [Block], raster: Raster, channel: Channel) -> List<Fault> {
+  judges: List<Block> = match edge_faults(blocks, channel) {
+    [:crosses_edge(edge, _), ..] | [:outside_edge(edge), ..] => [edge.block]
+    else => blocks.filter(block => edge_faults([block], channel).is_empty())
+  }
+
+  var offsets = judges.map(block => offset(block.raster else raster, channel.center))
+  if blocks.is_empty() { offsets.push(offset(raster, channel.center)) }
+  if offsets.has(0) { [] } else { [:off_raster(offsets[0])] }
+}
+
 // `owners` has the position of the accepted channel that takes up each half hertz.
 fn neighbor_faults(plan: [Channel], owners: Map<Int, Size>, channel: Channel) -> List<Fault> {
   met = needed(channel).keys().sorted().filter_map(sliver => owners.get(sliver))
@@ -81,17 +102,11 @@ fn neighbor_faults(plan: [Channel], owners: Map<Int, Size>, channel: Channel) ->
 }
 
 fn model(blocks: [Block], raster: Raster, plan: [Channel], cleared: [Clearance]) -> List<Verdict> {
-  points = List.filled_by(81, i => raster.origin + (i - 40) * raster.spacing)
   var owners = Map<Int, Size>(), verdicts = List<Verdict>()
   for position, channel in plan {
     is_cleared = cleared.any(each => each.name == channel.name and each.center == channel.center)
-    point_below = points.last_where(point => point <= channel.center) else panic("too few points")
-
     var faults = List<Fault>()
-    if point_below != channel.center and not is_cleared {
-      faults.push(:off_raster(channel.center - point_below))
-    }
-
+    if not is_cleared { faults.append(raster_faults(blocks, raster, channel)) }
     if not masked(channel).has_all(needed(channel)) { faults.push(:mask_too_narrow) }
     faults.append(edge_faults(blocks, channel) + neighbor_faults(plan, owners, channel))
     if faults.is_empty() {
@@ -114,8 +129,13 @@ const microwave = Scale { start: 71_000_000_000, unit: 125_000_001 }
 
 fn Scale.at(self, frequency: Int) -> Int { @start + frequency * @unit }
 
+fn Scale.raster(self, raster: Raster) -> Raster {
+  Raster { origin: @at(raster.origin), spacing: raster.spacing * @unit }
+}
+
 fn Scale.block(self, block: Block) -> Block {
-  Block { ..block, low: @at(block.low), high: @at(block.high) }
+  raster = block.raster.map(own => @raster(own))
+  Block { ..block, low: @at(block.low), high: @at(block.high), raster }
 }
 
 fn Scale.edge(self, edge: Edge) -> Edge { Edge { ..edge, block: @block(edge.block) } }
@@ -151,7 +171,7 @@ test "each verdict is exactly the model's, at any scale" (
   spacing: Narrow,
   planned: List<Planned>,
 ) {
-  blocks = licensed.map(b => Block { name: "", low: b.low, high: b.low + 1 + b.extra_width })
+  blocks = licensed.map(b => b.block())
   raster = Raster { origin, spacing }
   var plan = List<Channel>(), cleared = List<Clearance>()
   for position, p in planned {
@@ -165,7 +185,7 @@ test "each verdict is exactly the model's, at any scale" (
   admitting = model(blocks, raster, plan, cleared)
   for scale in [as_modeled, repeaters, microwave] {
     real_blocks = blocks.map(block => scale.block(block))
-    real_raster = Raster { origin: scale.at(origin), spacing: spacing * scale.unit }
+    real_raster = scale.raster(raster)
     real_plan = plan.map(channel => scale.channel(channel))
     real_cleared = cleared.map(each => Clearance { ..each, center: scale.at(each.center) })
     expect validate(real_blocks, real_raster, real_plan)
