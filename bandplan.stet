@@ -9,7 +9,9 @@ must terminate
 import ./alone { own_faults }
 import ./channels
 import ./licenses
+import ./mixed
 import ./occupancy { Band, Occupancy }
+import ./pairs
 import ./rasters
 import ./rules
 import ./verdicts
@@ -23,6 +25,10 @@ pub type Width = channels.Width
 pub type Step = channels.Step
 pub type Mask = channels.Mask
 pub type Channel = channels.Channel
+pub type Direction = pairs.Direction
+pub type Half = pairs.Half
+pub type Pair = pairs.Pair
+pub type Entry = pairs.Entry
 pub type Block = licenses.Block
 pub type Side = licenses.Side
 pub type Edge = licenses.Edge
@@ -31,6 +37,9 @@ pub type Clearance = rasters.Clearance
 pub type Verdict = verdicts.Verdict
 pub type Fault = verdicts.Fault
 pub type Neighbor = verdicts.Neighbor
+pub type EntryVerdict = verdicts.EntryVerdict
+pub type Rejection = verdicts.Rejection
+pub type PairFaults = verdicts.PairFaults
 
 // Returns a verdict for each channel of the plan, in the same order. Of two channels that overlap,
 // the earlier keeps its place, unless it's rejected for a fault of its own.
@@ -59,6 +68,17 @@ pub restricted fn validate_grandfathered(
   claim every i in 0..plan.size { rules.is_complete(blocks, raster, cleared, plan, result, i) }
 
   decide(blocks, raster, cleared, plan)
+}
+
+// Like `validate`, for a plan that mixes single channels and pairs. A pair is accepted whole or not
+// at all, and only if the distance between its centers is one of `splits`.
+pub fn validate_entries(
+  blocks: [Block],
+  raster: Raster,
+  splits: [Width],
+  plan: [Entry],
+) -> List<EntryVerdict> uses nothing {
+  mixed.decide(blocks, raster, splits, plan)
 }
 
 fn decide(blocks: [Block], raster: Raster, cleared: [Clearance], plan: [Channel]) -> List<Verdict> {

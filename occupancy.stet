@@ -2,9 +2,11 @@
 
 import sorted { SortedMap }
 import ./channels { Hertz, Width }
+import ./pairs { Direction }
 
-// The necessary bandwidth of the channel that's at `position` in the plan.
-pub data Band { position: Size, center: Hertz, width: Width }
+// The necessary bandwidth of the channel that's at `position` in the plan, or of one half of the
+// pair that's there.
+pub data Band { position: Size, half: Direction? = none, center: Hertz, width: Width }
 
 pub type Occupancy { by_center: SortedMap<Int, Band> }
   claim @by_center.is_valid()
@@ -76,7 +78,7 @@ fn Occupancy.above(self, center: Hertz) -> Band? {
   @by_center.iter().greater_than(center).first()?.value
 }
 
-fn overlaps(a: Band, b: Band) -> Bool {
+pub fn overlaps(a: Band, b: Band) -> Bool {
   claim result == overlap(a, b)
 
   2 * i128((a.center - b.center).abs()) < i128(a.width) + b.width

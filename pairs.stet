@@ -1,0 +1,24 @@
+// Duplex pairs, and the entries of a plan that mixes them with single channels.
+
+import ./channels { Channel, Hertz, Mask, Width }
+
+pub type Direction = transmit | receive
+
+pub data Half { center: Hertz, bandwidth: Width, mask: Mask }
+
+// Either half may be the higher, and they needn't share a block.
+pub data Pair { name: Text, transmit: Half, receive: Half }
+
+pub type Entry = single(Channel) | pair(Pair)
+
+pub fn name_of(entry: Entry) -> Str {
+  match entry {
+    :single(channel) => channel.name
+    :pair(pair) => pair.name
+  }
+}
+
+// A half is judged, and cleared, as a channel that has its pair's name.
+pub fn as_channel(pair: Pair, half: Half) -> Channel {
+  Channel { name: pair.name, center: half.center, bandwidth: half.bandwidth, mask: half.mask }
+}
