@@ -17,7 +17,8 @@ import ./rules
 import ./verdicts
 
 // `decide` can excuse any channel from the raster. With another way to reach it, a program could do
-// that without using the opt-out, and a ban wouldn't stop it.
+// that without using the opt-out, and a ban wouldn't stop it. grandfathered.stet has the same claim
+// for `mixed.decide`.
 claim never uses decide except [validate, validate_grandfathered]
 
 pub type Hertz = channels.Hertz
@@ -78,7 +79,7 @@ pub fn validate_entries(
   splits: [Width],
   plan: [Entry],
 ) -> List<EntryVerdict> uses nothing {
-  mixed.decide(blocks, raster, splits, plan)
+  mixed.decide(blocks, raster, splits, [], plan)
 }
 
 fn decide(blocks: [Block], raster: Raster, cleared: [Clearance], plan: [Channel]) -> List<Verdict> {

@@ -5,11 +5,17 @@ import ./channels { Channel, Width }
 import ./licenses { Block }
 import ./occupancy { Band, Occupancy, overlaps }
 import ./pairs { Direction, Entry, Half, Pair, as_channel, name_of }
-import ./rasters { Raster }
+import ./rasters { Clearance, Raster }
 import ./verdicts { EntryVerdict, Fault, Neighbor, PairFaults }
 
 // What every entry of a plan is judged by.
-type Terms { blocks: [Block], raster: Raster, rasters_vary: Bool, splits: Set<Width> }
+type Terms {
+  blocks: [Block],
+  raster: Raster,
+  rasters_vary: Bool,
+  splits: Set<Width>,
+  excused: Set<Clearance>,
+}
 
 // The verdicts so far, and the spectrum that the accepted entries take up.
 type Progress { decided: List<EntryVerdict>, occupied: Occupancy }
@@ -18,10 +24,11 @@ pub fn decide(
   blocks: [Block],
   raster: Raster,
   splits: [Width],
+  cleared: [Clearance],
   plan: [Entry],
 ) -> List<EntryVerdict> {
   rasters_vary = blocks.any(block => block.raster is not none)
-  terms = Terms { blocks, raster, rasters_vary, splits: Set.of(splits) }
+  terms = Terms { blocks, raster, rasters_vary, splits: Set.of(splits), excused: Set.of(cleared) }
   var progress = Progress { decided: [], occupied: Occupancy.new() }
   for entry in plan {
     verdict = match entry {
@@ -57,7 +64,8 @@ fn Progress.judge_pair(self, terms: Terms, plan: [Entry], pair: Pair) -> EntryVe
 
 // Returns the faults of the next entry's single channel, or of one of its halves.
 fn Progress.channel_faults(self, terms: Terms, plan: [Entry], channel: Channel) -> List<Fault> {
-  var faults = own_faults(terms.blocks, terms.raster, terms.rasters_vary, false, channel)
+  is_excused = terms.excused.has(Clearance { name: channel.name, center: channel.center })
+  var faults = own_faults(terms.blocks, terms.raster, terms.rasters_vary, is_excused, channel)
   clashes = @occupied.clashes(@band(channel))
   faults.append(clashes.map(other => overlap_fault(plan, other)))
   faults

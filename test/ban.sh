@@ -9,24 +9,39 @@ trap 'rm -rf "$project"' EXIT
 cd "$project"
 mkdir src
 
-# Writes a program that prints whether the given call accepts an off-raster channel.
+# Writes a program that prints whether the given call accepts an off-raster channel or pair.
 write_program() {
+  case $1 in
+    grandfathered.*) import='import radio/bandplan/grandfathered' ;;
+    *) import= ;;
+  esac
+
+  case $1 in
+    *.validate_entries*) entry='Entry.pair(Pair { name: "old", transmit: half, receive: Half { ..half, center: 1725 } })' ;;
+    *) entry='Channel { name: "old", center: half.center, bandwidth: half.bandwidth, mask }' ;;
+  esac
+
   cat > src/main.stet <<END
-import radio/bandplan { Block, Channel, Mask, Raster, Step }
+import radio/bandplan { Block, Channel, Clearance, Entry, Half, Mask, Pair, Raster, Step }
+$import
 
 fn main() {
   blocks = [Block { name: "A", low: 1000, high: 2000 }]
   raster = Raster { origin: 0, spacing: 100 }
   mask = Mask.symmetric([Step { reach: 50, attenuation_db: 30.0 }])
-  plan = [Channel { name: "old", center: 1525, bandwidth: 20, mask }]
-  verdicts = bandplan.$1
+  half = Half { center: 1525, bandwidth: 20, mask }
+  plan = [$entry]
+  verdicts = $1
   Console.print("{verdicts[0] is :accepted}")
 }
 END
 }
 
-strict='validate(blocks, raster, plan)'
-admitting='validate_grandfathered(blocks, raster, plan, [bandplan.Clearance { name: "old", center: 1525 }])'
+cleared='[Clearance { name: "old", center: 1525 }, Clearance { name: "old", center: 1725 }]'
+strict='bandplan.validate(blocks, raster, plan)'
+strict_pairs='bandplan.validate_entries(blocks, raster, [200], plan)'
+admitting="bandplan.validate_grandfathered(blocks, raster, plan, $cleared)"
+admitting_pairs="grandfathered.validate_entries(blocks, raster, [200], plan, $cleared)"
 
 cp "$package/package.stet" .
 write_program "$admitting"
@@ -34,26 +49,49 @@ stet add "$package" radio/bandplan
 stet build
 [ "$(tmp/main)" = true ]
 
+cp package.stet no-grant
+{ cat no-grant; echo '  may use bandplan.validate_grandfathered'; } > granted
+cp granted package.stet
+write_program "$admitting_pairs"
+stet build
+[ "$(tmp/main)" = true ]
+
 # The ban is no use if a program can pass clearances to some other function.
-stet doc radio/bandplan --quiet > interface.txt
-ways_in=$(sed -n 's/.*fn \([A-Za-z_.]*\)(.*Clearance.*/\1/p' interface.txt)
-if [ "$ways_in" != validate_grandfathered ]; then
-  echo "only the opt-out should take clearances, but these do: $ways_in"
+ways_in=$(
+  for file in $(cd "$package" && grep -l '^pub module' *.stet); do
+    module=${file%.stet}
+    if [ "$module" = bandplan ]; then path=radio/bandplan; else path=radio/bandplan/$module; fi
+    stet doc "$path" --quiet | sed -n "s/.*fn \([A-Za-z_.]*\)(.*Clearance.*/$module.\1/p"
+  done | tr '\n' ' '
+)
+if [ "$ways_in" != 'bandplan.validate_grandfathered grandfathered.validate_entries ' ]; then
+  echo "only the opt-outs should take clearances, but these do: $ways_in"
   exit 1
 fi
 
-cp package.stet no-ban
-for banned in 'radio/bandplan.validate_grandfathered' 'other opt-outs'; do
-  { cat no-ban; printf '\nlimits\n  nobody may use %s\n' "$banned"; } > package.stet
-
-  write_program "$admitting"
+# Checks that the given call doesn't build, and that the error matches the given pattern.
+expect_refused() {
+  write_program "$1"
   if stet build > build.log 2>&1; then
-    echo "a ban on $banned didn't stop the build"
+    echo "a ban on $banned didn't stop $1"
     exit 1
   fi
-  grep 'src/main.stet.*over-limits.*validate_grandfathered' build.log
+  grep "$2" build.log
+}
 
-  write_program "$strict"
-  stet build
-  [ "$(tmp/main)" = false ]
+for banned in 'radio/bandplan.validate_grandfathered' 'other opt-outs'; do
+  printf '\nlimits src/main.stet\n  nobody may use %s\n' "$banned" > ban
+
+  # The grant is there so that only the ban can be what refuses the program.
+  cat granted ban > package.stet
+  expect_refused "$admitting_pairs" 'over-limits.*radio/bandplan/grandfathered'
+
+  cat no-grant ban > package.stet
+  expect_refused "$admitting" 'src/main.stet.*over-limits.*validate_grandfathered'
+  expect_refused "$admitting_pairs" 'package-not-granted.*validate_grandfathered'
+  for call in "$strict" "$strict_pairs"; do
+    write_program "$call"
+    stet build
+    [ "$(tmp/main)" = false ]
+  done
 done

@@ -1,5 +1,8 @@
-import bandplan { Channel, Clearance, Neighbor, Verdict, validate, validate_grandfathered }
-import ./samples { channel, east, hundreds, lower, upper, west }
+import bandplan { Channel, Clearance, Entry, Neighbor, Verdict, validate, validate_grandfathered }
+import grandfathered
+import ./samples {
+  channel, duplex_blocks, duplex_raster, east, hundreds, lower, pair, single, upper, west,
+}
 
 // Validates a plan in which one channel has been cleared.
 fn admitting(legacy: Channel, plan: [Channel]) -> List<Verdict> {
@@ -40,4 +43,46 @@ test "an admitted channel is a neighbor like any other" {
 
   expect admitting(legacy, [modern, legacy])
     == [:accepted, :rejected([:overlaps(Neighbor { position: 0, name: modern.name })])]
+}
+
+// Prints the verdict on a plan's last entry, when Old Mill has been cleared at each of `centers`.
+fn with_old_mill_cleared(centers: [Int], plan: [Entry]) -> Text {
+  cleared = centers.map(center => Clearance { name: "Old Mill", center })
+  verdicts =
+    grandfathered.validate_entries(duplex_blocks, duplex_raster, [5_000_000], plan, cleared)
+  "{verdicts[plan.size - 1]}"
+}
+
+test "each half needs a clearance of its own" {
+  plan = [pair("Old Mill", 442_055_000, 447_055_000)]
+  expect with_old_mill_cleared([442_055_000, 447_055_000], plan) == "accepted"
+  expect with_old_mill_cleared([442_055_000], plan)
+    == "rejected: receive half: its center is 5,000 Hz above a raster point"
+
+  expect with_old_mill_cleared([447_055_000], plan)
+    == "rejected: transmit half: its center is 5,000 Hz above a raster point"
+}
+
+test "a split is never excused" {
+  plan = [pair("Old Mill", 442_055_000, 447_056_000)]
+  expect with_old_mill_cleared([442_055_000, 447_056_000], plan)
+    == "rejected: its split of 5,001,000 Hz isn't allowed"
+}
+
+test "in a plan with pairs, a clearance excuses only its own name" {
+  centers = [442_055_000, 447_055_000]
+  expect with_old_mill_cleared(centers, [single("Old Mill", 442_055_000)]) == "accepted"
+  expect with_old_mill_cleared(centers, [pair("New Mill", 442_055_000, 447_055_000)])
+    == "rejected: transmit half: its center is 5,000 Hz above a raster point; "
+      + "receive half: its center is 5,000 Hz above a raster point"
+}
+
+test "an admitted half's mask and neighbors are still checked" {
+  plan = [single("Link", 442_075_000), pair("Old Mill", 442_080_000, 447_090_000)]
+  expect with_old_mill_cleared([442_080_000, 447_090_000], plan)
+    == [
+      "rejected: transmit half: its necessary bandwidth overlaps that of Link",
+      "receive half: its mask goes 5,000 Hz past the upper edge of block In (447,100,000 Hz)",
+      "its split of 5,010,000 Hz isn't allowed",
+    ].join("; ")
 }

@@ -1,0 +1,34 @@
+// The opt-out for a plan that has pairs.
+//
+// It names `validate_grandfathered`, so that a ban on that call stops this one too. A ban refuses
+// any module that names the call, even if the program never reaches that code. So this has to stay
+// out of bandplan.stet and what it imports, or a program that has the ban couldn't validate at all.
+
+pub module
+
+must be proved
+must only panic explicitly
+must terminate
+
+import ./bandplan { Block, Clearance, Entry, EntryVerdict, Raster, Width }
+import ./mixed
+
+// As in bandplan.stet, there mustn't be a way to excuse a channel that a ban wouldn't stop.
+claim never uses mixed.decide except [validate_entries, bandplan.validate_entries]
+
+// Like `bandplan.validate_entries`, but excuses from the raster each single channel whose name and
+// center are in `cleared`, and each half whose center is there under its pair's name. Every other
+// rule still applies to them, and a split is never excused.
+pub restricted fn validate_entries(
+  blocks: [Block],
+  raster: Raster,
+  splits: [Width],
+  plan: [Entry],
+  cleared: [Clearance],
+) -> List<EntryVerdict> uses bandplan.validate_grandfathered {
+  weakens "A channel or a half that the caller lists as cleared is accepted even if it's off the raster."
+
+  // This call does no work, but it's what puts this function under the ban (test/ban.sh).
+  _ = bandplan.validate_grandfathered([], raster, [], [])
+  mixed.decide(blocks, raster, splits, cleared, plan)
+}
