@@ -3,9 +3,10 @@
 // gets each plan stretched to real frequencies, and its verdicts have to stretch to match.
 
 import bandplan {
-  Block, Channel, Clearance, Edge, Fault, Mask, Neighbor, Raster, Verdict, validate,
-  validate_grandfathered,
+  Block, Channel, Clearance, Direction, Edge, Entry, EntryVerdict, Fault, Half, Mask, Neighbor,
+  Pair, PairFaults, Raster, Verdict, Width, validate, validate_entries, validate_grandfathered,
 }
+import grandfathered
 import ./samples { lower, steps, upper }
 
 type Frequency = Int where 0 <= it <= 40
@@ -25,6 +26,19 @@ data Planned {
 fn Licensed.block(self) -> Block {
   raster = @raster.map(((origin, spacing)) => Raster { origin, spacing })
   Block { name: "", low: @low, high: @low + 1 + @extra_width, raster }
+}
+
+fn Planned.channel(self, name: Str) -> Channel {
+  mask = Mask { below: steps([@below.0, @below.1]), above: steps([@above.0, @above.1]) }
+  Channel { name, center: @center, bandwidth: @bandwidth, mask }
+}
+
+fn half_of(channel: Channel) -> Half {
+  Half { center: channel.center, bandwidth: channel.bandwidth, mask: channel.mask }
+}
+
+fn channel_of(name: Str, half: Half) -> Channel {
+  Channel { name, center: half.center, bandwidth: half.bandwidth, mask: half.mask }
 }
 
 // The half hertz that a channel's necessary bandwidth takes up.
@@ -90,30 +104,83 @@ fn raster_faults(blocks: [Block], raster: Raster, channel: Channel) -> List<Faul
   if offsets.has(0) { [] } else { [:off_raster(offsets[0])] }
 }
 
-// `owners` has the position of the accepted channel that takes up each half hertz.
-fn neighbor_faults(plan: [Channel], owners: Map<Int, Size>, channel: Channel) -> List<Fault> {
+data Owner { neighbor: Neighbor, center: Int }
+
+// `owners` has the accepted channel or half that takes up each half hertz.
+fn neighbor_faults(owners: Map<Int, Owner>, channel: Channel) -> List<Fault> {
   met = needed(channel).keys().sorted().filter_map(sliver => owners.get(sliver))
-  below = met.filter(position => plan[position].center <= channel.center)
-  above = met.filter(position => plan[position].center > channel.center)
-  (below.last_items(1) + above.first_items(1)).map(position => Fault.overlaps(Neighbor {
-    position,
-    name: plan[position].name,
-  }))
+  below = met.filter(owner => owner.center <= channel.center)
+  above = met.filter(owner => owner.center > channel.center)
+  (below.last_items(1) + above.first_items(1)).map(owner => Fault.overlaps(owner.neighbor))
+}
+
+fn channel_faults(
+  blocks: [Block],
+  raster: Raster,
+  cleared: [Clearance],
+  owners: Map<Int, Owner>,
+  channel: Channel,
+) -> List<Fault> {
+  is_cleared = cleared.any(each => each.name == channel.name and each.center == channel.center)
+  var faults = List<Fault>()
+  if not is_cleared { faults.append(raster_faults(blocks, raster, channel)) }
+  if not masked(channel).has_all(needed(channel)) { faults.push(:mask_too_narrow) }
+  faults + edge_faults(blocks, channel) + neighbor_faults(owners, channel)
+}
+
+fn occupy(edit owners: Map<Int, Owner>, position: Size, half: Direction?, channel: Channel) {
+  neighbor = Neighbor { position, name: channel.name, half }
+  for sliver in needed(channel) { owners[sliver] = Owner { neighbor, center: channel.center } }
 }
 
 fn model(blocks: [Block], raster: Raster, plan: [Channel], cleared: [Clearance]) -> List<Verdict> {
-  var owners = Map<Int, Size>(), verdicts = List<Verdict>()
-  for position, channel in plan {
-    is_cleared = cleared.any(each => each.name == channel.name and each.center == channel.center)
-    var faults = List<Fault>()
-    if not is_cleared { faults.append(raster_faults(blocks, raster, channel)) }
-    if not masked(channel).has_all(needed(channel)) { faults.push(:mask_too_narrow) }
-    faults.append(edge_faults(blocks, channel) + neighbor_faults(plan, owners, channel))
-    if faults.is_empty() {
-      for sliver in needed(channel) { owners[sliver] = position }
-      verdicts.push(:accepted)
-    } else {
-      verdicts.push(:rejected(faults))
+  entries_model(blocks, raster, [], plan.map(channel => Entry.single(channel)), cleared)
+    .map(verdict => match verdict {
+      :accepted => Verdict.accepted
+      :rejected(:single(faults)) => Verdict.rejected(faults)
+      :rejected(:pair(_)) => panic("there are no pairs")
+    })
+}
+
+fn entries_model(
+  blocks: [Block],
+  raster: Raster,
+  splits: [Width],
+  plan: [Entry],
+  cleared: [Clearance],
+) -> List<EntryVerdict> {
+  var owners = Map<Int, Owner>(), verdicts = List<EntryVerdict>()
+  for position, entry in plan {
+    match entry {
+      :single(channel) => {
+        faults = channel_faults(blocks, raster, cleared, owners, channel)
+        if faults.is_empty() {
+          occupy(edit owners, position, none, channel)
+          verdicts.push(:accepted)
+        } else {
+          verdicts.push(:rejected(:single(faults)))
+        }
+      }
+      :pair(pair) => {
+        transmit = channel_of(pair.name, pair.transmit)
+        receive = channel_of(pair.name, pair.receive)
+        split = max(transmit.center, receive.center) - min(transmit.center, receive.center)
+        faults = PairFaults {
+          transmit: channel_faults(blocks, raster, cleared, owners, transmit),
+          receive: channel_faults(blocks, raster, cleared, owners, receive),
+          bad_split: if splits.any(allowed => allowed == split) { none } else { some(split) },
+          halves_overlap: needed(transmit).has_any(needed(receive)),
+        }
+
+        if faults
+            == PairFaults { transmit: [], receive: [], bad_split: none, halves_overlap: false } {
+          occupy(edit owners, position, :transmit, transmit)
+          occupy(edit owners, position, :receive, receive)
+          verdicts.push(:accepted)
+        } else {
+          verdicts.push(:rejected(:pair(faults)))
+        }
+      }
     }
   }
 
@@ -165,6 +232,29 @@ fn Scale.verdict(self, verdict: Verdict) -> Verdict {
   }
 }
 
+fn Scale.entry(self, entry: Entry) -> Entry {
+  match entry {
+    :single(channel) => :single(@channel(channel))
+    :pair(pair) =>
+      :pair(Pair { ..pair, transmit: @half(pair.transmit), receive: @half(pair.receive) })
+  }
+}
+
+fn Scale.half(self, half: Half) -> Half { half_of(@channel(channel_of("", half))) }
+
+fn Scale.entry_verdict(self, verdict: EntryVerdict) -> EntryVerdict {
+  match verdict {
+    :accepted => :accepted
+    :rejected(:single(faults)) => :rejected(:single(faults.map(fault => @fault(fault))))
+    :rejected(:pair(faults)) => :rejected(:pair(PairFaults {
+      ..faults,
+      transmit: faults.transmit.map(fault => @fault(fault)),
+      receive: faults.receive.map(fault => @fault(fault)),
+      bad_split: faults.bad_split.map(split => split * @unit),
+    }))
+  }
+}
+
 test "each verdict is exactly the model's, at any scale" (
   licensed: List<Licensed>,
   origin: Frequency,
@@ -176,8 +266,7 @@ test "each verdict is exactly the model's, at any scale" (
   var plan = List<Channel>(), cleared = List<Clearance>()
   for position, p in planned {
     name = "{position % 3}"
-    mask = Mask { below: steps([p.below.0, p.below.1]), above: steps([p.above.0, p.above.1]) }
-    plan.push(Channel { name, center: p.center, bandwidth: p.bandwidth, mask })
+    plan.push(p.channel(name))
     if p.is_cleared { cleared.push(Clearance { name, center: p.center }) }
   }
 
@@ -193,5 +282,52 @@ test "each verdict is exactly the model's, at any scale" (
 
     expect validate_grandfathered(real_blocks, real_raster, real_plan, real_cleared)
       == admitting.map(verdict => scale.verdict(verdict))
+  }
+}
+
+data PlannedEntry { first: Planned, receive: Planned?, is_split_allowed: Bool }
+
+// Few generated pairs would be accepted by chance, so a roomy plan has a block that suits most.
+const roomy = Block { name: "roomy", low: 0, high: 46, raster: Raster { origin: 0, spacing: 1 } }
+
+test "each verdict on a plan with pairs is exactly the model's, at any scale" (
+  licensed: List<Licensed>,
+  is_roomy: Bool,
+  origin: Frequency,
+  spacing: Narrow,
+  planned: List<PlannedEntry>,
+) {
+  var blocks = licensed.map(b => b.block())
+  if is_roomy { blocks.push(roomy) }
+  raster = Raster { origin, spacing }
+  var plan = List<Entry>(), cleared = List<Clearance>(), splits = List<Width>()
+  for position, p in planned {
+    name = "{position % 3}"
+    if p.first.is_cleared { cleared.push(Clearance { name, center: p.first.center }) }
+    if p.receive is some(receive) {
+      transmit = half_of(p.first.channel(name))
+      plan.push(:pair(Pair { name, transmit, receive: half_of(receive.channel(name)) }))
+      if receive.is_cleared { cleared.push(Clearance { name, center: receive.center }) }
+      split = (p.first.center - receive.center).abs()
+      if p.is_split_allowed and split > 0 { splits.push(split) }
+    } else {
+      plan.push(:single(p.first.channel(name)))
+    }
+  }
+
+  strict = entries_model(blocks, raster, splits, plan, [])
+  admitting = entries_model(blocks, raster, splits, plan, cleared)
+  for scale in [as_modeled, repeaters, microwave] {
+    real_blocks = blocks.map(block => scale.block(block))
+    real_raster = scale.raster(raster)
+    real_splits: List<Width> = splits.map(split => split * scale.unit)
+    real_plan = plan.map(entry => scale.entry(entry))
+    real_cleared = cleared.map(each => Clearance { ..each, center: scale.at(each.center) })
+    expect validate_entries(real_blocks, real_raster, real_splits, real_plan)
+      == strict.map(verdict => scale.entry_verdict(verdict))
+
+    expect grandfathered.validate_entries(
+      real_blocks, real_raster, real_splits, real_plan, real_cleared,
+    ) == admitting.map(verdict => scale.entry_verdict(verdict))
   }
 }
