@@ -10,6 +10,7 @@ import ./alone { own_faults }
 import ./channels
 import ./licenses
 import ./mixed
+import ./mixed_rules
 import ./occupancy { Band, Occupancy }
 import ./pairs
 import ./rasters
@@ -79,6 +80,11 @@ pub fn validate_entries(
   splits: [Width],
   plan: [Entry],
 ) -> List<EntryVerdict> uses nothing {
+  claim result.size == plan.size
+  claim every i in 0..plan.size {
+    mixed_rules.is_right(blocks, raster, splits, [], plan, result[..i], result[i])
+  }
+
   mixed.decide(blocks, raster, splits, [], plan)
 }
 

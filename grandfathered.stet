@@ -12,6 +12,7 @@ must terminate
 
 import ./bandplan { Block, Clearance, Entry, EntryVerdict, Raster, Width }
 import ./mixed
+import ./mixed_rules
 
 // As in bandplan.stet, there mustn't be a way to excuse a channel that a ban wouldn't stop.
 claim never uses mixed.decide except [validate_entries, bandplan.validate_entries]
@@ -27,6 +28,11 @@ pub restricted fn validate_entries(
   cleared: [Clearance],
 ) -> List<EntryVerdict> uses bandplan.validate_grandfathered {
   weakens "A channel or a half that the caller lists as cleared is accepted even if it's off the raster."
+
+  claim result.size == plan.size
+  claim every i in 0..plan.size {
+    mixed_rules.is_right(blocks, raster, splits, cleared, plan, result[..i], result[i])
+  }
 
   // This call does no work, but it's what puts this function under the ban (test/ban.sh).
   _ = bandplan.validate_grandfathered([], raster, [], [])

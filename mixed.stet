@@ -3,9 +3,11 @@
 import ./alone { own_faults }
 import ./channels { Channel, Width }
 import ./licenses { Block }
-import ./occupancy { Band, Occupancy, overlaps }
+import ./mixed_rules
+import ./occupancy { Band, Occupancy, overlap, overlaps }
 import ./pairs { Direction, Entry, Half, Pair, as_channel, name_of }
 import ./rasters { Clearance, Raster }
+import ./rules
 import ./verdicts { EntryVerdict, Fault, Neighbor, PairFaults }
 
 // What every entry of a plan is judged by.
@@ -13,9 +15,15 @@ type Terms {
   blocks: [Block],
   raster: Raster,
   rasters_vary: Bool,
-  splits: Set<Width>,
+  allowed: Set<Width>,
   excused: Set<Clearance>,
+  // The lists that the two sets were made from, which the rules are stated by.
+  splits: ProofOnly<List<Width>>,
+  cleared: ProofOnly<List<Clearance>>,
 }
+  claim @rasters_vary == any block in @blocks { block.raster is not none }
+  claim every split: Width { @allowed.has(split) == @splits.has(split) }
+  claim every clearance: Clearance { @excused.has(clearance) == @cleared.has(clearance) }
 
 // The verdicts so far, and the spectrum that the accepted entries take up.
 type Progress { decided: List<EntryVerdict>, occupied: Occupancy }
@@ -27,31 +35,69 @@ pub fn decide(
   cleared: [Clearance],
   plan: [Entry],
 ) -> List<EntryVerdict> {
+  claim result.size == plan.size
+  claim every i in 0..plan.size {
+    mixed_rules.is_right(blocks, raster, splits, cleared, plan, result[..i], result[i])
+  }
+
   rasters_vary = blocks.any(block => block.raster is not none)
-  terms = Terms { blocks, raster, rasters_vary, splits: Set.of(splits), excused: Set.of(cleared) }
+  terms = Terms {
+    blocks,
+    raster,
+    rasters_vary,
+    allowed: Set.of(splits),
+    excused: Set.of(cleared),
+    splits: proof_only(splits),
+    cleared: proof_only(cleared),
+  }
+
   var progress = Progress { decided: [], occupied: Occupancy.new() }
-  for entry in plan {
+  for position, entry in plan {
+    invariant progress.decided.size == position
+    invariant progress.follows(plan)
+    invariant every i in 0..position {
+      mixed_rules.is_right(
+        blocks,
+        raster,
+        splits,
+        cleared,
+        plan,
+        progress.decided[..i],
+        progress.decided[i],
+      )
+    }
+
     verdict = match entry {
       :single(channel) => progress.judge_single(terms, plan, channel)
       :pair(pair) => progress.judge_pair(terms, plan, pair)
     }
 
-    progress.record(entry, verdict)
+    progress.record(plan, verdict)
   }
 
   progress.decided
 }
 
 fn Progress.judge_single(self, terms: Terms, plan: [Entry], channel: Channel) -> EntryVerdict {
+  proved require @follows(plan)
+  claim mixed_rules.is_right_for_single(
+    terms.blocks, terms.raster, terms.cleared, plan, @decided, channel, result,
+  )
+
   faults = @channel_faults(terms, plan, channel)
   if faults.is_empty() { :accepted } else { :rejected(:single(faults)) }
 }
 
 fn Progress.judge_pair(self, terms: Terms, plan: [Entry], pair: Pair) -> EntryVerdict {
+  proved require @follows(plan)
+  claim mixed_rules.is_right_for_pair(
+    terms.blocks, terms.raster, terms.splits, terms.cleared, plan, @decided, pair, result,
+  )
+
   transmit = @channel_faults(terms, plan, as_channel(pair, pair.transmit))
   receive = @channel_faults(terms, plan, as_channel(pair, pair.receive))
   split = (pair.transmit.center - pair.receive.center).abs()
-  is_allowed = split > 0 and terms.splits.has(split)
+  is_allowed = split > 0 and terms.allowed.has(split)
   halves_overlap =
     overlaps(@half_band(pair.transmit, :transmit), @half_band(pair.receive, :receive))
   if transmit.is_empty() and receive.is_empty() and is_allowed and not halves_overlap {
@@ -64,16 +110,28 @@ fn Progress.judge_pair(self, terms: Terms, plan: [Entry], pair: Pair) -> EntryVe
 
 // Returns the faults of the next entry's single channel, or of one of its halves.
 fn Progress.channel_faults(self, terms: Terms, plan: [Entry], channel: Channel) -> List<Fault> {
+  proved require @follows(plan)
+  claim mixed_rules.are_its_faults(
+    terms.blocks, terms.raster, terms.cleared, plan, @decided, channel, result,
+  )
+
   is_excused = terms.excused.has(Clearance { name: channel.name, center: channel.center })
+  prove is_excused == rules.is_cleared(terms.cleared, channel)
   var faults = own_faults(terms.blocks, terms.raster, terms.rasters_vary, is_excused, channel)
   clashes = @occupied.clashes(@band(channel))
   faults.append(clashes.map(other => overlap_fault(plan, other)))
   faults
 }
 
-fn Progress.record(edit self, entry: Entry, take verdict: EntryVerdict) {
+// Records the verdict on the next entry. Only an entry that's accepted whole takes up any spectrum.
+fn Progress.record(edit self, plan: [Entry], take verdict: EntryVerdict) {
+  proved require @decided.size < plan.size and @follows(plan)
+  proved require if verdict is :accepted { @has_room_for(plan[@decided.size]) }
+  claim @decided == old @decided + [old verdict]
+  claim @follows(plan)
+
   if verdict is :accepted {
-    match entry {
+    match plan[@decided.size] {
       :single(channel) => @occupied.add(@band(channel))
       :pair(pair) => {
         @occupied.add(@half_band(pair.transmit, :transmit))
@@ -101,4 +159,26 @@ fn overlap_fault(plan: [Entry], band: Band) -> Fault {
     name: name_of(plan[band.position]),
     half: band.half,
   })
+}
+
+// Whether the occupied bands are those of the accepted entries, and no others.
+spec fn Progress.follows(self, plan: [Entry]) -> Bool {
+  every band: Band {
+    @occupied.has(band) == mixed_rules.is_taken(plan, @decided, band)
+  }
+}
+
+spec fn Progress.has_room_for(self, entry: Entry) -> Bool {
+  match entry {
+    :single(channel) => @is_free(@band(channel))
+    :pair(pair) => {
+      transmit = @half_band(pair.transmit, :transmit)
+      receive = @half_band(pair.receive, :receive)
+      @is_free(transmit) and @is_free(receive) and not overlap(transmit, receive)
+    }
+  }
+}
+
+spec fn Progress.is_free(self, band: Band) -> Bool {
+  every other: Band { not (@occupied.has(other) and overlap(band, other)) }
 }

@@ -313,6 +313,6 @@ spec fn is_between(other: Channel, neighbor: Channel, channel: Channel) -> Bool 
     or channel.center < other.center < neighbor.center
 }
 
-spec fn bandwidths_overlap(a: Channel, b: Channel) -> Bool {
+pub spec fn bandwidths_overlap(a: Channel, b: Channel) -> Bool {
   2 * (a.center - b.center).abs() < a.bandwidth + b.bandwidth
 }

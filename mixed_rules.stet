@@ -1,0 +1,211 @@
+// The rules that verdicts on a plan with pairs are proved to follow. None of this runs. Each is
+// about one entry, and `earlier` has the verdicts on the entries before it.
+
+import ./channels { Channel, Width }
+import ./licenses { Block }
+import ./occupancy { Band }
+import ./pairs { Direction, Entry, Half, Pair }
+import ./rasters { Clearance, Raster }
+import ./rules
+import ./verdicts { EntryVerdict, Fault, Neighbor }
+
+// Whether an entry is accepted just if it breaks no rule, and a rejection gives just its faults.
+pub spec fn is_right(
+  blocks: [Block],
+  raster: Raster,
+  splits: [Width],
+  cleared: [Clearance],
+  plan: [Entry],
+  earlier: [EntryVerdict],
+  verdict: EntryVerdict,
+) -> Bool {
+  require earlier.size < plan.size
+
+  match plan[earlier.size] {
+    :single(channel) =>
+      is_right_for_single(blocks, raster, cleared, plan, earlier, channel, verdict)
+    :pair(pair) => is_right_for_pair(blocks, raster, splits, cleared, plan, earlier, pair, verdict)
+  }
+}
+
+pub spec fn is_right_for_single(
+  blocks: [Block],
+  raster: Raster,
+  cleared: [Clearance],
+  plan: [Entry],
+  earlier: [EntryVerdict],
+  channel: Channel,
+  verdict: EntryVerdict,
+) -> Bool {
+  is_good = passes(blocks, raster, cleared, plan, earlier, channel)
+  match verdict {
+    :accepted => is_good
+    :rejected(:single(faults)) =>
+      not is_good and are_its_faults(blocks, raster, cleared, plan, earlier, channel, faults)
+    :rejected(:pair(_)) => false
+  }
+}
+
+pub spec fn is_right_for_pair(
+  blocks: [Block],
+  raster: Raster,
+  splits: [Width],
+  cleared: [Clearance],
+  plan: [Entry],
+  earlier: [EntryVerdict],
+  pair: Pair,
+  verdict: EntryVerdict,
+) -> Bool {
+  transmit = channel_of(pair, pair.transmit)
+  receive = channel_of(pair, pair.receive)
+  split = (transmit.center - receive.center).abs()
+  is_allowed = any allowed in splits { allowed == split }
+  halves_overlap = rules.bandwidths_overlap(transmit, receive)
+  is_good = passes(blocks, raster, cleared, plan, earlier, transmit)
+    and passes(blocks, raster, cleared, plan, earlier, receive)
+    and is_allowed
+    and not halves_overlap
+
+  match verdict {
+    :accepted => is_good
+    :rejected(:single(_)) => false
+    :rejected(:pair(faults)) => not is_good
+      and are_its_faults(blocks, raster, cleared, plan, earlier, transmit, faults.transmit)
+      and are_its_faults(blocks, raster, cleared, plan, earlier, receive, faults.receive)
+      and (if faults.bad_split is some(given) {
+        given == split and not is_allowed
+      } else {
+        is_allowed
+      })
+      and faults.halves_overlap == halves_overlap
+  }
+}
+
+// Whether a single channel or a half breaks no rule.
+pub spec fn passes(
+  blocks: [Block],
+  raster: Raster,
+  cleared: [Clearance],
+  plan: [Entry],
+  earlier: [EntryVerdict],
+  channel: Channel,
+) -> Bool {
+  rules.passes_alone(blocks, raster, rules.is_cleared(cleared, channel), channel)
+    and every band: Band {
+      not (is_taken(plan, earlier, band) and overlaps(band, channel))
+    }
+}
+
+// Whether the faults of a single channel or a half are all true, leave out no rule that it breaks,
+// and are in order.
+pub spec fn are_its_faults(
+  blocks: [Block],
+  raster: Raster,
+  cleared: [Clearance],
+  plan: [Entry],
+  earlier: [EntryVerdict],
+  channel: Channel,
+  faults: [Fault],
+) -> Bool {
+  is_excused = rules.is_cleared(cleared, channel)
+  (every fault in faults {
+    if fault is :overlaps(neighbor) {
+      is_in_the_way(plan, earlier, channel, neighbor)
+    } else {
+      rules.is_own_fault(blocks, raster, is_excused, channel, fault)
+    }
+  })
+    and faults.is_empty() == passes(blocks, raster, cleared, plan, earlier, channel)
+    and rules.has_own_faults(blocks, raster, is_excused, channel, faults)
+    and has_neighbor_faults(plan, earlier, channel, faults)
+    and is_in_order(plan, channel, faults)
+}
+
+// Whether a band is the necessary bandwidth of an accepted channel, or of an accepted pair's half.
+pub spec fn is_taken(plan: [Entry], earlier: [EntryVerdict], band: Band) -> Bool {
+  band.position < earlier.size
+    and earlier[band.position] is :accepted
+    and band_at(plan, band.position, band.half) == band
+}
+
+// Whether a neighbor is accepted and overlaps a channel, with no other between them.
+pub spec fn is_in_the_way(
+  plan: [Entry],
+  earlier: [EntryVerdict],
+  channel: Channel,
+  neighbor: Neighbor,
+) -> Bool {
+  named = band_at(plan, neighbor.position, neighbor.half) else return false
+  is_taken(plan, earlier, named)
+    and overlaps(named, channel)
+    and match plan[neighbor.position] {
+      :single(single) => single.name == neighbor.name
+      :pair(pair) => pair.name == neighbor.name
+    }
+    and every other: Band {
+      if is_taken(plan, earlier, other) {
+        not (named.center < other.center <= channel.center
+          or channel.center < other.center < named.center)
+      }
+    }
+}
+
+// Whether a neighbor is named on each side where something that's accepted overlaps a channel.
+pub spec fn has_neighbor_faults(
+  plan: [Entry],
+  earlier: [EntryVerdict],
+  channel: Channel,
+  faults: [Fault],
+) -> Bool {
+  every band: Band {
+    if is_taken(plan, earlier, band) and overlaps(band, channel) {
+      any fault in faults {
+        fault is :overlaps(neighbor)
+          and is_above(plan, neighbor, channel) == (band.center > channel.center)
+      }
+    }
+  }
+}
+
+pub spec fn is_in_order(plan: [Entry], channel: Channel, faults: [Fault]) -> Bool {
+  every i in 1..faults.size {
+    rank(plan, channel, faults[i - 1]) < rank(plan, channel, faults[i])
+  }
+}
+
+spec fn rank(plan: [Entry], channel: Channel, fault: Fault) -> Int {
+  if fault is :overlaps(neighbor) and is_above(plan, neighbor, channel) {
+    5
+  } else {
+    rules.own_rank(fault)
+  }
+}
+
+spec fn is_above(plan: [Entry], neighbor: Neighbor, channel: Channel) -> Bool {
+  band_at(plan, neighbor.position, neighbor.half) is some(band) and band.center > channel.center
+}
+
+// The necessary bandwidth of a single channel or a half, if the plan has one there.
+pub spec fn band_at(plan: [Entry], position: Size, half: Direction?) -> Band? {
+  if position >= plan.size { return none }
+  match plan[position] {
+    :single(channel) => if half is none {
+      Band { position, half, center: channel.center, width: channel.bandwidth }
+    } else {
+      none
+    }
+    :pair(pair) => {
+      direction = half else return none
+      chosen = if direction is :transmit { pair.transmit } else { pair.receive }
+      Band { position, half, center: chosen.center, width: chosen.bandwidth }
+    }
+  }
+}
+
+pub spec fn channel_of(pair: Pair, half: Half) -> Channel {
+  Channel { name: pair.name, center: half.center, bandwidth: half.bandwidth, mask: half.mask }
+}
+
+spec fn overlaps(band: Band, channel: Channel) -> Bool {
+  2 * (band.center - channel.center).abs() < band.width + channel.bandwidth
+}
