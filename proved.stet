@@ -4,9 +4,12 @@
 must be proved
 
 import ./bandplan {
-  Block, Channel, Clearance, Edge, Mask, Raster, Step, Width, validate, validate_grandfathered,
+  Block, Channel, Clearance, Direction, Edge, Entry, Mask, Pair, Raster, Step, Width, validate,
+  validate_entries, validate_grandfathered,
 }
 import ./channels { reach }
+import ./grandfathered
+import ./mixed_rules
 
 pub proof fn admitting_nobody_changes_nothing(blocks: [Block], raster: Raster, plan: [Channel]) {
   claim validate(blocks, raster, plan) == validate_grandfathered(blocks, raster, plan, [])
@@ -125,6 +128,149 @@ pub proof fn no_edge_is_blamed_that_may_be_crossed(
   spec highest = min(edge.block.high, channel.center + reach(channel.mask.above)) - 1
   prove if lowest < channel.center { emits_in(channel, lowest) }
   prove if highest >= channel.center { emits_in(channel, highest) }
+}
+
+pub proof fn admitting_no_half_changes_nothing(
+  blocks: [Block],
+  raster: Raster,
+  splits: [Width],
+  plan: [Entry],
+) {
+  claim validate_entries(blocks, raster, splits, plan)
+    == grandfathered.validate_entries(blocks, raster, splits, plan, [])
+}
+
+pub proof fn no_half_is_sent_without_a_license(
+  blocks: [Block],
+  raster: Raster,
+  splits: [Width],
+  plan: [Entry],
+  cleared: [Clearance],
+  i: Size,
+  direction: Direction,
+  hertz: Int,
+) {
+  require i < plan.size
+  require emits_in(part(plan[i], direction), hertz)
+    or needs(part(plan[i], direction), 2 * hertz)
+    or needs(part(plan[i], direction), 2 * hertz + 1)
+
+  claim if grandfathered.validate_entries(blocks, raster, splits, plan, cleared)[i] is :accepted {
+    any block in blocks { licenses(block, hertz) }
+  }
+}
+
+pub proof fn no_half_slips_off_its_blocks_raster(
+  blocks: [Block],
+  raster: Raster,
+  splits: [Width],
+  plan: [Entry],
+  cleared: [Clearance],
+  i: Size,
+  direction: Direction,
+) {
+  require i < plan.size
+  require every clearance in cleared {
+    clearance.name != part(plan[i], direction).name
+      or clearance.center != part(plan[i], direction).center
+  }
+
+  claim if grandfathered.validate_entries(blocks, raster, splits, plan, cleared)[i] is :accepted {
+    any block in blocks { is_at_home(part(plan[i], direction), block, raster) }
+  }
+}
+
+pub proof fn no_two_entries_share_spectrum(
+  blocks: [Block],
+  raster: Raster,
+  splits: [Width],
+  plan: [Entry],
+  cleared: [Clearance],
+  i: Size,
+  first: Direction,
+  j: Size,
+  second: Direction,
+  half_hertz: Int,
+) {
+  require i < j < plan.size,
+    needs(part(plan[i], first), half_hertz),
+    needs(part(plan[j], second), half_hertz)
+
+  spec verdicts = grandfathered.validate_entries(blocks, raster, splits, plan, cleared)
+
+  claim not (verdicts[i] is :accepted and verdicts[j] is :accepted)
+
+  // If the earlier entry is accepted, its band is one that the later has to stay clear of.
+  spec half: Direction? = if plan[i] is :pair(_) { some(first) } else { none }
+  prove if verdicts[i] is :accepted {
+    mixed_rules.band_at(plan, i, half) is some(band)
+      and mixed_rules.is_taken(plan, verdicts[..j], band)
+  }
+}
+
+pub proof fn no_pair_jams_itself_or_has_a_bad_split(
+  blocks: [Block],
+  raster: Raster,
+  splits: [Width],
+  plan: [Entry],
+  cleared: [Clearance],
+  i: Size,
+  half_hertz: Int,
+) {
+  require i < plan.size, plan[i] is :pair(_)
+
+  spec transmit = part(plan[i], :transmit)
+  spec receive = part(plan[i], :receive)
+
+  claim if grandfathered.validate_entries(blocks, raster, splits, plan, cleared)[i] is :accepted {
+    not (needs(transmit, half_hertz) and needs(receive, half_hertz)) and any split in splits {
+      transmit.center + split == receive.center or receive.center + split == transmit.center
+    }
+  }
+}
+
+// An entry that would be accepted alone can only lose its place to one that's accepted, so a
+// rejected pair's good half keeps nobody out.
+pub proof fn only_an_accepted_entry_keeps_another_out(
+  blocks: [Block],
+  raster: Raster,
+  splits: [Width],
+  plan: [Entry],
+  cleared: [Clearance],
+  j: Size,
+) {
+  require j < plan.size
+
+  spec verdicts = grandfathered.validate_entries(blocks, raster, splits, plan, cleared)
+  spec alone = grandfathered.validate_entries(blocks, raster, splits, [plan[j]], cleared)
+
+  claim if alone[0] is :accepted and verdicts[j] is not :accepted {
+    any i in 0..j { verdicts[i] is :accepted and compete(plan[i], plan[j]) }
+  }
+}
+
+// One half of a pair. A single channel stands for both of its halves.
+spec fn part(entry: Entry, direction: Direction) -> Channel {
+  match entry {
+    :single(channel) => channel
+    :pair(Pair { name, transmit, receive }) => {
+      half = if direction is :transmit { transmit } else { receive }
+      Channel { name, center: half.center, bandwidth: half.bandwidth, mask: half.mask }
+    }
+  }
+}
+
+// Whether two entries need some of the same spectrum.
+spec fn compete(a: Entry, b: Entry) -> Bool {
+  meet(part(a, :transmit), part(b, :transmit))
+    or meet(part(a, :transmit), part(b, :receive))
+    or meet(part(a, :receive), part(b, :transmit))
+    or meet(part(a, :receive), part(b, :receive))
+}
+
+// Whether one channel needs the half hertz at which the other's necessary bandwidth begins.
+spec fn meet(a: Channel, b: Channel) -> Bool {
+  needs(a, 2 * b.center - b.bandwidth) or needs(b, 2 * a.center - a.bandwidth)
 }
 
 // Whether a block has the spectrum from `hertz` to `hertz + 1`.
