@@ -57,14 +57,9 @@ stet build
 [ "$(tmp/main)" = true ]
 
 # The ban is no use if a program can pass clearances to some other function.
-ways_in=$(
-  for file in $(cd "$package" && grep -l '^pub module' *.stet); do
-    module=${file%.stet}
-    if [ "$module" = bandplan ]; then path=radio/bandplan; else path=radio/bandplan/$module; fi
-    stet doc "$path" --quiet | sed -n "s/.*fn \([A-Za-z_.]*\)(.*Clearance.*/$module.\1/p"
-  done | tr '\n' ' '
-)
-if [ "$ways_in" != 'bandplan.validate_grandfathered grandfathered.validate_entries ' ]; then
+stet doc radio/bandplan --quiet > interface.txt
+ways_in=$(sed -n 's/.*fn \([A-Za-z_.]*\)(.*Clearance.*/\1/p' interface.txt | tr '\n' ' ')
+if [ "$ways_in" != 'validate_grandfathered validate_entries ' ]; then
   echo "only the opt-outs should take clearances, but these do: $ways_in"
   exit 1
 fi
