@@ -1,10 +1,12 @@
 # bandplan
 A Stet package that checks a band plan against the spectrum that an operator is licensed for. Give it
-the licensed blocks, a channel raster and a list of channels. It accepts or rejects each channel, and
-names the block edge or the neighbor at fault. Frequencies are whole hertz, and nothing is rounded.
+the licensed blocks, a channel raster and a list of channels and duplex pairs. It accepts or rejects
+each, and names the block edge or the neighbor at fault. Frequencies are whole hertz, and nothing is
+rounded.
 
 ## Using it
-Add it to your project with `stet add PATH/TO/THIS/FOLDER radio/bandplan`. It needs no grants.
+Add it to your project with `stet add PATH/TO/THIS/FOLDER radio/bandplan`. It needs no grants, except
+to admit grandfathered channels in a plan with pairs.
 
 ```stet
 import radio/bandplan { Block, Channel, Mask, Raster, Step }
@@ -48,9 +50,58 @@ A channel is accepted if it meets all of these rules:
 - **Neighbors.** Its necessary bandwidth overlaps no accepted channel that's earlier in the list, so
   list channels that are already on the air first. Bandwidths may touch, and masks may overlap.
 
-The types rule out a negative frequency or reach, a bandwidth or a spacing that isn't positive, and a
-block whose `low` isn't below its `high`. That's checked as your program builds the value, and it
-panics there. So test numbers from a file first, by `Hertz.of(n)`, `Width.of(n)` and `low < high`.
+The types rule out a negative frequency or reach, a bandwidth, a spacing or a split that isn't
+positive, and a block whose `low` isn't below its `high`. That's checked as your program builds the
+value, and it panics there. So test numbers from a file first, by `Hertz.of(n)`, `Width.of(n)` and
+`low < high`.
+
+## Pairs
+`validate_entries` takes a plan that mixes single channels and pairs, and the splits that are allowed.
+
+```stet
+import radio/bandplan { Block, Channel, Entry, Half, Mask, Pair, Raster, Step, Width }
+
+const mask = Mask.symmetric([Step { reach: 15_000, attenuation_db: 60.0 }])
+
+fn repeater(name: Str, transmit: Int, receive: Int) -> Entry {
+  :pair(Pair {
+    name,
+    transmit: Half { center: transmit, bandwidth: 11_250, mask },
+    receive: Half { center: receive, bandwidth: 11_250, mask },
+  })
+}
+
+fn main() {
+  blocks = [
+    Block { name: "Out", low: 442_000_000, high: 442_100_000 },
+    Block { name: "In", low: 447_000_000, high: 447_100_000 },
+  ]
+
+  raster = Raster { origin: 442_000_000, spacing: 12_500 }
+  splits: List<Width> = [5_000_000]
+  plan: List<Entry> = [
+    repeater("Ridge", 442_025_000, 447_025_000),
+    repeater("Harbor", 442_050_000, 447_055_000),
+    :single(Channel { name: "Late", center: 447_025_000, bandwidth: 11_250, mask }),
+    :single(Channel { name: "Talk", center: 442_050_000, bandwidth: 11_250, mask }),
+  ]
+
+  for verdict in bandplan.validate_entries(blocks, raster, splits, plan) { Console.print("{verdict}") }
+}
+```
+```text
+accepted
+rejected: receive half: its center is 5,000 Hz above a raster point; its split of 5,005,000 Hz isn't allowed
+rejected: its necessary bandwidth overlaps that of Ridge's receive half
+accepted
+```
+A pair is accepted if each half meets the four rules above, the distance between its centers is exactly
+one of the splits, and its halves' necessary bandwidths don't overlap each other. Otherwise the whole
+pair is rejected, and neither half keeps anything out. Either half may be the higher.
+
+A verdict here is `:accepted`, `:rejected(:single(faults))` or `:rejected(:pair(faults))`. A pair's
+faults have the fields `transmit`, `receive`, `bad_split` and `halves_overlap`. A `Neighbor` has its
+entry's `position`, and its `half`, which is none for a single channel.
 
 ## Grandfathered channels
 To admit old channels that are off the raster, list each by its name and center. They're excused from
@@ -60,9 +111,18 @@ the raster, and from nothing else. They get no priority over their neighbors, so
 cleared = [bandplan.Clearance { name: "Old Mill", center: 442_055_000 }]
 verdicts = bandplan.validate_grandfathered(blocks, raster, plan, cleared)
 ```
-That call is an opt-out. To ban it, add this `nobody` line to your program's `limits` block in
-package.stet. The program then won't build if it uses the call. If your project has several programs,
-add the line to each one's block.
+For a plan with pairs, import `radio/bandplan/grandfathered`. A half is cleared by its pair's name and
+its own center, and a split is never excused.
+
+```stet
+verdicts = grandfathered.validate_entries(blocks, raster, splits, plan, cleared)
+```
+That needs the line `may use bandplan.validate_grandfathered`, indented below the package's entry in
+your package.stet.
+
+Both calls are opt-outs. To ban both, add this one `nobody` line to your program's `limits` block in
+package.stet. The program then won't build if it uses either call, or imports
+`radio/bandplan/grandfathered`. If your project has several programs, add the line to each one's block.
 
 ```text
 limits src/main.stet
@@ -70,31 +130,40 @@ limits src/main.stet
 ```
 
 ## What's proved
-These hold for every plan, with or without admissions (rules.stet and proved.stet).
+These hold for every plan, with or without pairs and admissions (rules.stet, mixed_rules.stet and
+proved.stet). Here a channel is a single channel or either half of a pair.
 
 What's accepted:
 - An accepted channel's whole mask and necessary bandwidth are inside one licensed block.
   `Mask.symmetric` puts every step that you give it on both sides, however faint it is.
 - No two accepted channels' necessary bandwidths overlap, even by half a hertz.
-- An accepted channel is exactly on the raster, unless you listed its name and center as cleared.
-- Every channel gets a verdict, and one that meets the four rules above is accepted.
+- An accepted channel is exactly on the raster of a block that holds its whole mask, unless you listed
+  its name and center as cleared.
+- An accepted pair's centers are exactly an allowed split apart, even if both are cleared.
+- Every entry gets one verdict, and one that meets the rules above is accepted. So only an accepted
+  entry can keep another out, and never one half of a rejected pair.
 
 What a rejection says:
 - It gives every rule that the channel breaks, in the order above. Each fault in it is true, and none
   is given twice.
+- For a pair, it does so for each half. It gives the split just if that isn't allowed, and says that
+  the halves overlap just if they do.
+- An offset from the raster is measured on the first block that holds the mask. If none does, it's
+  measured on the block that's blamed, or on the plan's raster if there are no blocks.
 - Of your blocks that have the channel's center, it blames the one that holds the most of the mask,
   and so none if one holds it all. Each of that block's edges that the mask crosses is named, with
   just the amount that the mask passes it by.
 - If no block has the center, it names the nearest edge. A tie between blocks goes to the first.
 - On each side where an accepted, earlier channel overlaps, the nearest is named, and no other.
 
-Validation also ends, and its arithmetic never overflows. `validate` excuses nobody, and the compiler
-checks that the code which can excuse a channel is only reached through `validate` and the opt-out.
+Validation also ends, and its arithmetic never overflows. `bandplan.validate` and
+`bandplan.validate_entries` excuse nobody, and the compiler checks that the two loops which take
+clearances are only reached through those and the opt-outs.
 
 ### Where the proofs stop
-- They begin at the blocks, raster, steps and channels that you pass, and end at the `Verdict` values.
+- They begin at the blocks, rasters, splits, steps and entries that you pass, and end at the verdicts.
   Reading your files comes before that, and the wording of a verdict comes after. So a ban doesn't
-  stop a program from passing a finer raster than the real one.
+  stop a program from passing a finer raster than the real one, for the plan or for a block.
 - They're about calls that return. A plan that's too large for memory panics, and gets no verdicts.
 - They take Stet's own libraries, such as its sorted map, to do what they claim.
 
@@ -105,7 +174,9 @@ The ranges of frequencies and widths, and that a block's `low` is below its `hig
 - That the claims say what was meant. Whole verdicts are compared with a slow model's, on generated
   plans at 0 Hz, 442 MHz and 71 GHz.
 - That a value which is out of range does stop the program.
-- The wording of verdicts, and `Edge.frequency`, which gives the frequency that's printed for an edge.
+- The wording of verdicts, including the order in which a pair's faults are printed, and
+  `Edge.frequency`, which gives the frequency that's printed for an edge.
 - That a ban stops a program's build, and that no other public function takes clearances.
-- Speed. About 200,000 channels in 1,000 blocks took 0.4 seconds and 60 MB. The test checks how many
-  are accepted, and the time and memory were measured by hand. Time grows with channels times blocks.
+- Speed. In 1,000 blocks, about 200,000 channels took 0.4 seconds and 60 MB, and 150,000 pairs took 0.6
+  seconds and 90 MB. The tests check how many are accepted, and the time and memory were measured by
+  hand. Time grows with channels times blocks.
