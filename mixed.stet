@@ -54,6 +54,9 @@ pub fn decide(
   var progress = Progress { decided: [], occupied: Occupancy.new() }
   for position, entry in plan {
     invariant progress.decided.size == position
+
+    // A rejected pair leaves nothing behind, so later entries are judged by the accepted ones
+    // alone.
     invariant progress.follows(plan)
     invariant every i in 0..position {
       mixed_rules.is_right(
