@@ -1,7 +1,13 @@
 # Notes
 
 ## Open questions about the spec
-None.
+1. What if two entries that are both on the air overlap? The ticket says that each keeps its place, but
+   rule 2 forbids accepting both. For now the earlier wins, and the later is rejected and told of it.
+2. What if an entry that's on the air breaks a rule of its own, such as an edge, the raster or its split?
+   For now it's rejected, by rules 1, 3 and 8. By rule 9 it then keeps nobody out, so a proposal can be
+   accepted on a frequency that it's still using.
+3. May a rejected proposal's "nearest overlapping neighbor" be a later proposal that was accepted? For
+   now it's never named, even if it's the nearest, since it isn't at fault (rules 6 and 11).
 
 ## Rules that must always hold
 Here a channel is a single channel or either half of a pair.
@@ -18,13 +24,19 @@ Here a channel is a single channel or either half of a pair.
    `validate_grandfathered` is enough, for halves too.
 8. A pair is accepted whole or not at all, and its centers are then exactly an allowed split apart.
 9. A rejected entry never costs another its place, even if one of its halves has no fault.
+10. No proposal ever costs an entry that's on the air its place.
+11. A plan with no marks gets the same verdicts and wording as it did before there were marks.
 
 ## Other rules
 - Blocks may be listed in any order, and may overlap.
 - Blocks that touch aren't joined, so a mask can't cross the edge that they share.
 - Where blocks overlap, one that holds the whole mask is enough, whichever other edges it crosses.
 - A mask that's narrower than its channel's necessary bandwidth is rejected.
-- Of two entries that overlap, the earlier wins, whether or not either is grandfathered.
+- A single channel, or a pair as a whole, may be marked as on the air. Any other entry is a proposal.
+- Of two entries that overlap, one that's on the air wins over a proposal, wherever each is listed.
+  Otherwise the earlier wins. It makes no difference whether either is grandfathered.
+- The mark excuses nothing, and a program that bans grandfathering can use it.
+- Verdicts come in the order of the list, and a neighbor's position is its position in the list.
 - Of the blocks that have a rejected channel's center, the one that holds the most of its mask is
   named. If none has it, the nearest is. A tie goes to the one that's listed first.
 - A channel is on the raster if it's on that of any block that holds its whole mask. If it's on none
@@ -33,7 +45,9 @@ Here a channel is a single channel or either half of a pair.
 - Faults come in the order raster, mask, edges, neighbors, with the lower side first and none twice.
 - A pair's faults come in the order transmit half, receive half, split, halves that overlap.
 - Either half may be the higher, and they needn't share a block. Their bandwidths may touch.
-- Each half of an accepted pair is a neighbor to later entries, but never to its own other half.
+- A proposal's neighbors are the accepted entries that are on the air, and the earlier accepted
+  proposals. Those of an entry that's on the air are only the earlier accepted ones that are on the air.
+- Each half of an accepted pair is a neighbor in its own right, but never to its own other half.
 - Only the nearest neighbor on each side is named. One with the same center counts as being below.
 - A neighbor is printed by its name, and its half if it's in a pair. Its center isn't printed.
 - A channel whose center is in no block is rejected, even if its mask is empty.
