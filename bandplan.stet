@@ -13,6 +13,7 @@ import ./mixed
 import ./mixed_rules
 import ./occupancy { Band, Occupancy }
 import ./pairs
+import ./priority { judging_order }
 import ./rasters
 import ./rules
 import ./verdicts
@@ -44,7 +45,8 @@ pub type Rejection = verdicts.Rejection
 pub type PairFaults = verdicts.PairFaults
 
 // Returns a verdict for each channel of the plan, in the same order. Of two channels that overlap,
-// the earlier keeps its place, unless it's rejected for a fault of its own.
+// one that's on the air wins over a proposal, and otherwise the earlier wins. A channel that's
+// rejected keeps nobody out.
 pub fn validate(blocks: [Block], raster: Raster, plan: [Channel]) -> List<Verdict> uses nothing {
   claim result.size == plan.size
   claim every i in 0..plan.size { rules.is_right(blocks, raster, [], plan, result, i) }
@@ -96,27 +98,32 @@ fn decide(blocks: [Block], raster: Raster, cleared: [Clearance], plan: [Channel]
 
   excused = Set.of(cleared)
   rasters_vary = blocks.any(block => block.raster is not none)
-  var occupied = Occupancy.new(), decided = List<Verdict>()
-  for position, channel in plan {
-    invariant decided.size == position
+  var occupied = Occupancy.new()
+
+  // Until its turn, a channel counts as rejected, and so keeps nobody out.
+  var decided = List.filled(plan.size, Verdict.rejected([]))
+  order = judging_order(plan.map(channel => channel.on_air))
+  for turn, position in order {
+    invariant decided.size == plan.size
 
     // The occupied bands are those of the accepted channels, and no others.
     invariant every band: Band {
       occupied.has(band)
-        == (band.position < position
+        == (band.position < plan.size
           and decided[band.position] is :accepted
           and band == band_at(plan, band.position))
     }
 
-    invariant every i in 0..position { rules.is_right(blocks, raster, cleared, plan, decided, i) }
-    invariant every i in 0..position {
+    invariant every i in order[..turn] { rules.is_right(blocks, raster, cleared, plan, decided, i) }
+    invariant every i in order[..turn] {
       rules.is_explained(blocks, raster, cleared, plan, decided, i)
     }
 
-    invariant every i in 0..position {
+    invariant every i in order[..turn] {
       rules.is_complete(blocks, raster, cleared, plan, decided, i)
     }
 
+    channel = plan[position]
     band = band_at(plan, position)
     is_excused = excused.has(Clearance { name: channel.name, center: channel.center })
     prove is_excused == rules.is_cleared(cleared, channel)
@@ -124,7 +131,7 @@ fn decide(blocks: [Block], raster: Raster, cleared: [Clearance], plan: [Channel]
     prove rules.is_in_order(plan, position, faults)
 
     clashes = occupied.clashes(band)
-    prove every i in 0..position {
+    prove every i in 0..plan.size {
       if decided[i] is :accepted { occupied.has(band_at(plan, i)) }
     }
 
@@ -135,9 +142,9 @@ fn decide(blocks: [Block], raster: Raster, cleared: [Clearance], plan: [Channel]
 
     if faults.is_empty() {
       occupied.add(band)
-      decided.push(:accepted)
+      decided[position] = :accepted
     } else {
-      decided.push(:rejected(faults))
+      decided[position] = :rejected(faults)
     }
   }
 

@@ -28,9 +28,11 @@ pub const duplex_blocks: List<Block> = [
 
 pub const duplex_raster = Raster { origin: 442_000_000, spacing: 12_500 }
 
-pub fn single(name: Str, center: Hertz) -> Entry {
-  :single(Channel { ..channel(center, 11_250, 15_000), name })
+pub fn named(name: Str, center: Hertz, bandwidth: Width = 11_250, on_air: Bool = false) -> Channel {
+  Channel { ..channel(center, bandwidth, 15_000), name, on_air }
 }
+
+pub fn single(name: Str, center: Hertz) -> Entry { :single(named(name, center)) }
 
 pub fn half(center: Hertz, bandwidth: Width, reach: Hertz = 15_000) -> Half {
   Half { center, bandwidth, mask: Mask.symmetric(steps([reach])) }
