@@ -5,7 +5,8 @@ import ./channels { Channel, Width }
 import ./licenses { Block }
 import ./mixed_rules
 import ./occupancy { Band, Occupancy, overlap, overlaps }
-import ./pairs { Direction, Entry, Half, Pair, as_channel, name_of }
+import ./pairs { Direction, Entry, Half, Pair, as_channel, is_on_air, name_of }
+import ./priority { judging_order }
 import ./rasters { Clearance, Raster }
 import ./rules
 import ./verdicts { EntryVerdict, Fault, Neighbor, PairFaults }
@@ -25,8 +26,9 @@ type Terms {
   claim every split: Width { @allowed.has(split) == @splits.has(split) }
   claim every clearance: Clearance { @excused.has(clearance) == @cleared.has(clearance) }
 
-// The verdicts so far, and the spectrum that the accepted entries take up.
-type Progress { decided: List<EntryVerdict>, occupied: Occupancy }
+// The verdicts so far, and the spectrum that the accepted entries take up. Until its turn, an entry
+// counts as rejected, and so keeps nobody out. `position` is that of the entry whose turn it is.
+type Progress { decided: List<EntryVerdict>, occupied: Occupancy, position: Size = 0 }
 
 pub fn decide(
   blocks: [Block],
@@ -51,14 +53,19 @@ pub fn decide(
     cleared: proof_only(cleared),
   }
 
-  var progress = Progress { decided: [], occupied: Occupancy.new() }
-  for position, entry in plan {
-    invariant progress.decided.size == position
+  var progress = Progress {
+    decided: List.filled(plan.size, EntryVerdict.rejected(:single([]))),
+    occupied: Occupancy.new(),
+  }
+
+  order = judging_order(plan.map(entry => is_on_air(entry)))
+  for turn, position in order {
+    invariant progress.decided.size == plan.size
 
     // A rejected pair leaves nothing behind, so later entries are judged by the accepted ones
     // alone.
     invariant progress.follows(plan)
-    invariant every i in 0..position {
+    invariant every i in order[..turn] {
       mixed_rules.is_right(
         blocks,
         raster,
@@ -70,7 +77,8 @@ pub fn decide(
       )
     }
 
-    verdict = match entry {
+    progress.position = position
+    verdict = match plan[position] {
       :single(channel) => progress.judge_single(terms, plan, channel)
       :pair(pair) => progress.judge_pair(terms, plan, pair)
     }
@@ -128,13 +136,13 @@ fn Progress.channel_faults(self, terms: Terms, plan: [Entry], channel: Channel) 
 
 // Records the verdict on the next entry. Only an entry that's accepted whole takes up any spectrum.
 fn Progress.record(edit self, plan: [Entry], take verdict: EntryVerdict) {
-  proved require @decided.size < plan.size and @follows(plan)
-  proved require if verdict is :accepted { @has_room_for(plan[@decided.size]) }
-  claim @decided == old @decided + [old verdict]
+  proved require @position < plan.size and @decided.size == plan.size and @follows(plan)
+  proved require if verdict is :accepted { @has_room_for(plan[@position]) }
+  claim @decided == (old @decided).with_item_at(@position, old verdict)
   claim @follows(plan)
 
   if verdict is :accepted {
-    match plan[@decided.size] {
+    match plan[@position] {
       :single(channel) => @occupied.add(@band(channel))
       :pair(pair) => {
         @occupied.add(@half_band(pair.transmit, :transmit))
@@ -143,15 +151,15 @@ fn Progress.record(edit self, plan: [Entry], take verdict: EntryVerdict) {
     }
   }
 
-  @decided.push(verdict)
+  @decided[@position] = verdict
 }
 
 fn Progress.band(self, channel: Channel) -> Band {
-  Band { position: @decided.size, center: channel.center, width: channel.bandwidth }
+  Band { position: @position, center: channel.center, width: channel.bandwidth }
 }
 
 fn Progress.half_band(self, half: Half, direction: Direction) -> Band {
-  Band { position: @decided.size, half: direction, center: half.center, width: half.bandwidth }
+  Band { position: @position, half: direction, center: half.center, width: half.bandwidth }
 }
 
 fn overlap_fault(plan: [Entry], band: Band) -> Fault {

@@ -6,8 +6,9 @@ pub type Direction = transmit | receive
 
 pub data Half { center: Hertz, bandwidth: Width, mask: Mask }
 
-// Either half may be the higher, and they needn't share a block.
-pub data Pair { name: Text, transmit: Half, receive: Half }
+// Either half may be the higher, and they needn't share a block. A pair that isn't marked as on the
+// air is a proposal.
+pub data Pair { name: Text, transmit: Half, receive: Half, on_air: Bool = false }
 
 pub type Entry = single(Channel) | pair(Pair)
 
@@ -15,6 +16,13 @@ pub fn name_of(entry: Entry) -> Str {
   match entry {
     :single(channel) => channel.name
     :pair(pair) => pair.name
+  }
+}
+
+pub fn is_on_air(entry: Entry) -> Bool {
+  match entry {
+    :single(channel) => channel.on_air
+    :pair(pair) => pair.on_air
   }
 }
 

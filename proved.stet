@@ -253,7 +253,7 @@ pub proof fn only_an_accepted_entry_keeps_another_out(
 spec fn part(entry: Entry, direction: Direction) -> Channel {
   match entry {
     :single(channel) => channel
-    :pair(Pair { name, transmit, receive }) => {
+    :pair(Pair { name, transmit, receive, .. }) => {
       half = if direction is :transmit { transmit } else { receive }
       Channel { name, center: half.center, bandwidth: half.bandwidth, mask: half.mask }
     }

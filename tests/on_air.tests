@@ -1,5 +1,9 @@
-import bandplan { Channel, Clearance, Neighbor, Verdict, validate, validate_grandfathered }
-import ./samples { duplex_blocks, duplex_raster, named }
+import bandplan {
+  Channel, Clearance, Entry, EntryVerdict, Neighbor, Verdict, validate, validate_entries,
+  validate_grandfathered,
+}
+import grandfathered
+import ./samples { duplex_blocks, duplex_raster, named, pair, single }
 
 fn verdicts(plan: [Channel]) -> List<Verdict> { validate(duplex_blocks, duplex_raster, plan) }
 
@@ -54,4 +58,63 @@ test "a clearance isn't a mark" {
 test "a mark isn't a clearance, and a marked channel that's rejected keeps nobody out" {
   plan = [named("New", 442_050_000), named("Mill", 442_055_000, on_air: true)]
   expect verdicts(plan) == [:accepted, :rejected([:off_raster(5_000)])]
+}
+
+fn entry_verdicts(plan: [Entry]) -> List<EntryVerdict> {
+  validate_entries(duplex_blocks, duplex_raster, [5_000_000], plan)
+}
+
+fn printed_entries(plan: [Entry]) -> List<Text> { entry_verdicts(plan).map(verdict => "{verdict}") }
+
+test "a proposed pair that loses one half to a later entry keeps nobody out with the other" {
+  plan = [
+    pair("Quarry", 442_025_000, 447_025_000),
+    single("Link", 447_025_000, on_air: true),
+    single("Talk", 442_025_000),
+  ]
+
+  expect printed_entries(plan) == ["rejected: receive half: {overlap} Link", "accepted", "accepted"]
+}
+
+test "a proposal is told of later pairs by their positions in the list, the lower first" {
+  plan = [
+    Entry.single(wide),
+    pair("Harbor", 442_050_000, 447_050_000, on_air: true),
+    pair("Ridge", 442_025_000, 447_025_000, on_air: true),
+  ]
+
+  expect printed_entries(plan) == [
+    "rejected: {overlap} Ridge's transmit half; {overlap} Harbor's transmit half",
+    "accepted",
+    "accepted",
+  ]
+
+  expect entry_verdicts(plan)[0] == :rejected(:single([
+    :overlaps(Neighbor { position: 2, name: "Ridge", half: :transmit }),
+    :overlaps(Neighbor { position: 1, name: "Harbor", half: :transmit }),
+  ]))
+}
+
+test "a pair that's cleared and on the air keeps its place" {
+  plan = [single("New", 442_050_000), pair("Mill", 442_055_000, 447_055_000, on_air: true)]
+  cleared = [442_055_000, 447_055_000].map(center => Clearance { name: "Mill", center })
+  admitting =
+    grandfathered.validate_entries(duplex_blocks, duplex_raster, [5_000_000], plan, cleared)
+  expect admitting.map(verdict => "{verdict}")
+    == ["rejected: {overlap} Mill's transmit half", "accepted"]
+}
+
+test "a mark excuses no split, and a marked pair that's rejected keeps nobody out" {
+  plan = [single("New", 442_025_000), pair("Odd", 442_025_000, 447_050_000, on_air: true)]
+  expect printed_entries(plan) == ["accepted", "rejected: its split of 5,025,000 Hz isn't allowed"]
+}
+
+test "a marked pair that loses to an earlier marked entry keeps nobody out" {
+  plan = [
+    single("Talk", 442_025_000),
+    single("Link", 447_025_000, on_air: true),
+    pair("Quarry", 442_025_000, 447_025_000, on_air: true),
+  ]
+
+  expect printed_entries(plan) == ["accepted", "accepted", "rejected: receive half: {overlap} Link"]
 }

@@ -32,7 +32,9 @@ pub fn named(name: Str, center: Hertz, bandwidth: Width = 11_250, on_air: Bool =
   Channel { ..channel(center, bandwidth, 15_000), name, on_air }
 }
 
-pub fn single(name: Str, center: Hertz) -> Entry { :single(named(name, center)) }
+pub fn single(name: Str, center: Hertz, on_air: Bool = false) -> Entry {
+  :single(named(name, center, on_air: on_air))
+}
 
 pub fn half(center: Hertz, bandwidth: Width, reach: Hertz = 15_000) -> Half {
   Half { center, bandwidth, mask: Mask.symmetric(steps([reach])) }
@@ -44,10 +46,12 @@ pub fn pair(
   receive: Hertz,
   bandwidth: Width = 11_250,
   reach: Hertz = 15_000,
+  on_air: Bool = false,
 ) -> Entry {
   :pair(Pair {
     name,
     transmit: half(transmit, bandwidth, reach),
     receive: half(receive, bandwidth, reach),
+    on_air,
   })
 }
