@@ -21,6 +21,7 @@ data Planned {
   below: (Reach, Reach),
   above: (Reach, Reach),
   is_cleared: Bool,
+  on_air: Bool,
 }
 
 fn Licensed.block(self) -> Block {
@@ -28,9 +29,9 @@ fn Licensed.block(self) -> Block {
   Block { name: "", low: @low, high: @low + 1 + @extra_width, raster }
 }
 
-fn Planned.channel(self, name: Str) -> Channel {
+fn Planned.channel(self, name: Str, has_marks: Bool = false) -> Channel {
   mask = Mask { below: steps([@below.0, @below.1]), above: steps([@above.0, @above.1]) }
-  Channel { name, center: @center, bandwidth: @bandwidth, mask }
+  Channel { name, center: @center, bandwidth: @bandwidth, mask, on_air: has_marks and @on_air }
 }
 
 fn half_of(channel: Channel) -> Half {
@@ -142,6 +143,12 @@ fn model(blocks: [Block], raster: Raster, plan: [Channel], cleared: [Clearance])
     })
 }
 
+fn is_marked(entry: Entry) -> Bool {
+  entry is :single(Channel { on_air: true, .. }) | :pair(Pair { on_air: true, .. })
+}
+
+// Does what a coordinator had to do by hand: moves the entries that are on the air to the front,
+// lets the earlier win, and puts the verdicts back in the plan's order.
 fn entries_model(
   blocks: [Block],
   raster: Raster,
@@ -149,16 +156,17 @@ fn entries_model(
   plan: [Entry],
   cleared: [Clearance],
 ) -> List<EntryVerdict> {
-  var owners = Map<Int, Owner>(), verdicts = List<EntryVerdict>()
-  for position, entry in plan {
+  var owners = Map<Int, Owner>(), verdicts = Map<Int, EntryVerdict>()
+  numbered = List.filled_by(plan.size, position => (position, plan[position]))
+  for (position, entry) in numbered.sorted_by(((_, entry)) => not is_marked(entry)) {
     match entry {
       :single(channel) => {
         faults = channel_faults(blocks, raster, cleared, owners, channel)
         if faults.is_empty() {
           occupy(edit owners, position, none, channel)
-          verdicts.push(:accepted)
+          verdicts[position] = :accepted
         } else {
-          verdicts.push(:rejected(:single(faults)))
+          verdicts[position] = :rejected(:single(faults))
         }
       }
       :pair(pair) => {
@@ -176,15 +184,15 @@ fn entries_model(
             == PairFaults { transmit: [], receive: [], bad_split: none, halves_overlap: false } {
           occupy(edit owners, position, :transmit, transmit)
           occupy(edit owners, position, :receive, receive)
-          verdicts.push(:accepted)
+          verdicts[position] = :accepted
         } else {
-          verdicts.push(:rejected(:pair(faults)))
+          verdicts[position] = :rejected(:pair(faults))
         }
       }
     }
   }
 
-  verdicts
+  List.filled_by(plan.size, position => verdicts.get(position) else panic("an entry was skipped"))
 }
 
 // Moves the model's 0 Hz to `start`, and stretches each of its hertz to `unit`.
@@ -261,12 +269,13 @@ test "each verdict is exactly the model's, at any scale" (
   spacing: Narrow,
   planned: List<Planned>,
 ) {
+  has_marks = each(false, true)
   blocks = licensed.map(b => b.block())
   raster = Raster { origin, spacing }
   var plan = List<Channel>(), cleared = List<Clearance>()
   for position, p in planned {
     name = "{position % 3}"
-    plan.push(p.channel(name))
+    plan.push(p.channel(name, has_marks))
     if p.is_cleared { cleared.push(Clearance { name, center: p.center }) }
   }
 
@@ -297,6 +306,7 @@ test "each verdict on a plan with pairs is exactly the model's, at any scale" (
   spacing: Narrow,
   planned: List<PlannedEntry>,
 ) {
+  has_marks = each(false, true)
   var blocks = licensed.map(b => b.block())
   if is_roomy { blocks.push(roomy) }
   raster = Raster { origin, spacing }
@@ -306,12 +316,13 @@ test "each verdict on a plan with pairs is exactly the model's, at any scale" (
     if p.first.is_cleared { cleared.push(Clearance { name, center: p.first.center }) }
     if p.receive is some(receive) {
       transmit = half_of(p.first.channel(name))
-      plan.push(:pair(Pair { name, transmit, receive: half_of(receive.channel(name)) }))
+      on_air = has_marks and p.first.on_air
+      plan.push(:pair(Pair { name, transmit, receive: half_of(receive.channel(name)), on_air }))
       if receive.is_cleared { cleared.push(Clearance { name, center: receive.center }) }
       split = (p.first.center - receive.center).abs()
       if p.is_split_allowed and split > 0 { splits.push(split) }
     } else {
-      plan.push(:single(p.first.channel(name)))
+      plan.push(:single(p.first.channel(name, has_marks)))
     }
   }
 
@@ -330,4 +341,48 @@ test "each verdict on a plan with pairs is exactly the model's, at any scale" (
       real_blocks, real_raster, real_splits, real_plan, real_cleared,
     ) == admitting.map(verdict => scale.entry_verdict(verdict))
   }
+}
+
+// A plan whose entries are crowded together and seldom have faults of their own, so that most of
+// its verdicts turn on who keeps whom out.
+type Crowded = Int where 3 <= it <= 20
+
+data Rival { center: Crowded, bandwidth: Narrow, receive: Crowded?, on_air: Bool }
+
+const any_split: List<Width> = List.filled_by(20, i => i + 1)
+
+fn Rival.channel(self, name: Str) -> Channel {
+  mask = Mask.symmetric(steps([3]))
+  Channel { name, center: @center, bandwidth: @bandwidth, mask, on_air: @on_air }
+}
+
+fn Rival.entry(self, name: Str) -> Entry {
+  center = @receive else return :single(@channel(name))
+  transmit = half_of(@channel(name))
+  :pair(Pair { name, transmit, receive: Half { ..transmit, center }, on_air: @on_air })
+}
+
+test "in a crowded plan, each verdict is exactly the model's" (rivals: List<Rival>) {
+  raster = Raster { origin: 0, spacing: 1 }
+  channels = List.filled_by(rivals.size, i => rivals[i].channel("{i}"))
+  expect validate([roomy], raster, channels) == model([roomy], raster, channels, [])
+
+  plan = List.filled_by(rivals.size, i => rivals[i].entry("{i}"))
+  expect validate_entries([roomy], raster, any_split, plan)
+    == entries_model([roomy], raster, any_split, plan, [])
+}
+
+test "an entry that's on the air is told the same as if there were no proposals" (
+  rivals: List<Rival>,
+) {
+  raster = Raster { origin: 0, spacing: 1 }
+  plan = List.filled_by(rivals.size, i => rivals[i].entry("{i}"))
+  verdicts = validate_entries([roomy], raster, any_split, plan)
+  var told = List<Text>()
+  for position, rival in rivals {
+    if rival.on_air { told.push("{verdicts[position]}") }
+  }
+
+  without_proposals = validate_entries([roomy], raster, any_split, plan.filter(is_marked))
+  expect told == without_proposals.map(verdict => "{verdict}")
 }
