@@ -114,6 +114,7 @@ fn decide(blocks: [Block], raster: Raster, cleared: [Clearance], plan: [Channel]
           and band == band_at(plan, band.position))
     }
 
+    invariant every i in order[turn..] { decided[i] is not :accepted }
     invariant every i in order[..turn] { rules.is_right(blocks, raster, cleared, plan, decided, i) }
     invariant every i in order[..turn] {
       rules.is_explained(blocks, raster, cleared, plan, decided, i)
@@ -121,6 +122,12 @@ fn decide(blocks: [Block], raster: Raster, cleared: [Clearance], plan: [Channel]
 
     invariant every i in order[..turn] {
       rules.is_complete(blocks, raster, cleared, plan, decided, i)
+    }
+
+    // All that's been accepted so far has priority over this channel.
+    prove every i in order[..turn] { rules.outranks(plan, i, position) }
+    prove every i in 0..plan.size {
+      if decided[i] is :accepted { rules.outranks(plan, i, position) }
     }
 
     channel = plan[position]
@@ -133,6 +140,12 @@ fn decide(blocks: [Block], raster: Raster, cleared: [Clearance], plan: [Channel]
     clashes = occupied.clashes(band)
     prove every i in 0..plan.size {
       if decided[i] is :accepted { occupied.has(band_at(plan, i)) }
+    }
+
+    prove every i in 0..plan.size {
+      if decided[i] is :accepted and rules.bandwidths_overlap(plan[i], channel) {
+        occupancy.overlap(band, band_at(plan, i)) and not clashes.is_empty()
+      }
     }
 
     prove clashes.is_empty() == rules.is_clear(plan, decided, position)

@@ -5,7 +5,7 @@ import ./licenses { Block, Side, holds }
 import ./rasters { Clearance, Raster, is_on }
 import ./verdicts { Fault, Neighbor, Verdict }
 
-// Whether a channel has been given the right verdict, given the verdicts before it.
+// Whether a channel has been given the right verdict, given the verdicts on those that outrank it.
 pub spec fn is_right(
   blocks: [Block],
   raster: Raster,
@@ -14,7 +14,7 @@ pub spec fn is_right(
   decided: [Verdict],
   position: Int,
 ) -> Bool {
-  require 0 <= position < plan.size, position < decided.size
+  require 0 <= position < plan.size, decided.size == plan.size
 
   (decided[position] is :accepted)
     == (passes_alone(blocks, raster, is_cleared(cleared, plan[position]), plan[position])
@@ -31,7 +31,7 @@ pub spec fn is_explained(
   decided: [Verdict],
   position: Int,
 ) -> Bool {
-  require 0 <= position < plan.size, position < decided.size
+  require 0 <= position < plan.size, decided.size == plan.size
 
   :rejected(faults) = decided[position] else return true
   not faults.is_empty() and is_in_order(plan, position, faults) and every fault in faults {
@@ -52,7 +52,7 @@ pub spec fn is_complete(
   decided: [Verdict],
   position: Int,
 ) -> Bool {
-  require 0 <= position < plan.size, position < decided.size
+  require 0 <= position < plan.size, decided.size == plan.size
 
   :rejected(faults) = decided[position] else return true
   has_own_faults(blocks, raster, is_cleared(cleared, plan[position]), plan[position], faults)
@@ -71,12 +71,28 @@ pub spec fn passes_alone(
   }
 }
 
-// Whether no accepted channel that's earlier in the plan overlaps the one at `position`.
-pub spec fn is_clear(plan: [Channel], decided: [Verdict], position: Int) -> Bool {
-  require 0 <= position < plan.size, position <= decided.size
+// Whether the channel at `a` has priority over the one at `b`. One that's on the air has it over a
+// proposal, and otherwise the earlier has it.
+pub spec fn outranks(plan: [Channel], a: Int, b: Int) -> Bool {
+  require 0 <= a < plan.size, 0 <= b < plan.size
 
-  every earlier in 0..position {
-    not (decided[earlier] is :accepted and bandwidths_overlap(plan[earlier], plan[position]))
+  if plan[a].on_air == plan[b].on_air { a < b } else { plan[a].on_air }
+}
+
+// Whether the channel at `other` is accepted, and outranks the one at `position`.
+spec fn is_ahead(plan: [Channel], decided: [Verdict], other: Int, position: Int) -> Bool {
+  require 0 <= other < plan.size, 0 <= position < plan.size, decided.size == plan.size
+
+  decided[other] is :accepted and outranks(plan, other, position)
+}
+
+// Whether no channel that's ahead of the one at `position` overlaps it.
+pub spec fn is_clear(plan: [Channel], decided: [Verdict], position: Int) -> Bool {
+  require 0 <= position < plan.size, decided.size == plan.size
+
+  every other in 0..plan.size {
+    not (is_ahead(plan, decided, other, position)
+      and bandwidths_overlap(plan[other], plan[position]))
   }
 }
 
@@ -194,45 +210,46 @@ pub spec fn is_to_blame(blocks: [Block], channel: Channel, block: Block) -> Bool
   }
 }
 
-// Whether a neighbor is named on each side where an earlier, accepted channel overlaps the one at
-// `position`.
+// Whether a neighbor is named on each side where a channel that's ahead of the one at `position`
+// overlaps it.
 pub spec fn has_neighbor_faults(
   plan: [Channel],
   decided: [Verdict],
   position: Int,
   faults: [Fault],
 ) -> Bool {
-  require 0 <= position < plan.size, position <= decided.size
+  require 0 <= position < plan.size, decided.size == plan.size
 
-  every earlier in 0..position {
-    if decided[earlier] is :accepted and bandwidths_overlap(plan[earlier], plan[position]) {
+  every other in 0..plan.size {
+    if is_ahead(plan, decided, other, position)
+        and bandwidths_overlap(plan[other], plan[position]) {
       any fault in faults {
         fault is :overlaps(neighbor)
-          and neighbor.position < position
+          and neighbor.position < plan.size
           and is_above(plan[neighbor.position], plan[position])
-            == is_above(plan[earlier], plan[position])
+            == is_above(plan[other], plan[position])
       }
     }
   }
 }
 
-// Whether a neighbor is an earlier, accepted channel that overlaps the one at `position`, with no
-// other between them.
+// Whether a neighbor is ahead of the channel at `position` and overlaps it, with no other that's
+// ahead between them.
 pub spec fn is_in_the_way(
   plan: [Channel],
   decided: [Verdict],
   position: Int,
   neighbor: Neighbor,
 ) -> Bool {
-  require 0 <= position < plan.size, position <= decided.size
+  require 0 <= position < plan.size, decided.size == plan.size
 
-  neighbor.position < position
-    and decided[neighbor.position] is :accepted
+  neighbor.position < plan.size
+    and is_ahead(plan, decided, neighbor.position, position)
     and plan[neighbor.position].name == neighbor.name
     and bandwidths_overlap(plan[neighbor.position], plan[position])
-    and every earlier in 0..position {
-      not (decided[earlier] is :accepted
-        and is_between(plan[earlier], plan[neighbor.position], plan[position]))
+    and every other in 0..plan.size {
+      not (is_ahead(plan, decided, other, position)
+        and is_between(plan[other], plan[neighbor.position], plan[position]))
     }
 }
 
@@ -254,7 +271,7 @@ spec fn rank(plan: [Channel], position: Int, fault: Fault) -> Int {
   require 0 <= position < plan.size
 
   if fault is :overlaps(neighbor)
-      and neighbor.position < position
+      and neighbor.position < plan.size
       and is_above(plan[neighbor.position], plan[position]) {
     5
   } else {
