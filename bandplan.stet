@@ -84,7 +84,7 @@ pub fn validate_entries(
 ) -> List<EntryVerdict> uses nothing {
   claim result.size == plan.size
   claim every i in 0..plan.size {
-    mixed_rules.is_right(blocks, raster, splits, [], plan, result[..i], result[i])
+    mixed_rules.is_right(blocks, raster, splits, [], plan, result, i)
   }
 
   mixed.decide(blocks, raster, splits, [], plan)

@@ -31,7 +31,7 @@ pub restricted fn validate_entries(
 
   claim result.size == plan.size
   claim every i in 0..plan.size {
-    mixed_rules.is_right(blocks, raster, splits, cleared, plan, result[..i], result[i])
+    mixed_rules.is_right(blocks, raster, splits, cleared, plan, result, i)
   }
 
   // This call does no work, but it's what puts this function under the ban (test/ban.sh).

@@ -39,7 +39,7 @@ pub fn decide(
 ) -> List<EntryVerdict> {
   claim result.size == plan.size
   claim every i in 0..plan.size {
-    mixed_rules.is_right(blocks, raster, splits, cleared, plan, result[..i], result[i])
+    mixed_rules.is_right(blocks, raster, splits, cleared, plan, result, i)
   }
 
   rasters_vary = blocks.any(block => block.raster is not none)
@@ -65,18 +65,18 @@ pub fn decide(
     // A rejected pair leaves nothing behind, so later entries are judged by the accepted ones
     // alone.
     invariant progress.follows(plan)
+    invariant every i in order[turn..] { progress.decided[i] is :rejected(:single([])) }
     invariant every i in order[..turn] {
-      mixed_rules.is_right(
-        blocks,
-        raster,
-        splits,
-        cleared,
-        plan,
-        progress.decided[..i],
-        progress.decided[i],
-      )
+      mixed_rules.is_right(blocks, raster, splits, cleared, plan, progress.decided, i)
     }
 
+    spec before = progress.decided
+    prove every i in order[..turn] { mixed_rules.outranks(plan, i, position) }
+    prove every i in 0..plan.size {
+      mixed_rules.outranks(plan, i, position) or before[i] is :rejected(:single([]))
+    }
+
+    prove mixed_rules.ahead_of(plan, before, position) == before
     progress.position = position
     verdict = match plan[position] {
       :single(channel) => progress.judge_single(terms, plan, channel)
@@ -84,6 +84,11 @@ pub fn decide(
     }
 
     progress.record(plan, verdict)
+    prove every i in order[..turn + 1] {
+      mixed_rules.ahead_of(plan, progress.decided, i) == mixed_rules.ahead_of(plan, before, i)
+    }
+
+    prove mixed_rules.is_right(blocks, raster, splits, cleared, plan, progress.decided, position)
   }
 
   progress.decided
@@ -137,8 +142,9 @@ fn Progress.channel_faults(self, terms: Terms, plan: [Entry], channel: Channel) 
 // Records the verdict on the next entry. Only an entry that's accepted whole takes up any spectrum.
 fn Progress.record(edit self, plan: [Entry], take verdict: EntryVerdict) {
   proved require @position < plan.size and @decided.size == plan.size and @follows(plan)
+  proved require @decided[@position] is not :accepted
   proved require if verdict is :accepted { @has_room_for(plan[@position]) }
-  claim @decided == (old @decided).with_item_at(@position, old verdict)
+  claim @decided == (old @decided).with_item_at(old @position, old verdict)
   claim @follows(plan)
 
   if verdict is :accepted {

@@ -1,5 +1,6 @@
 // The rules that verdicts on a plan with pairs are proved to follow. None of this runs. Each is
-// about one entry, and `earlier` has the verdicts on the entries before it.
+// about one entry. `ahead` has the verdicts on the entries that outrank it, each at its position in
+// the plan, and counts every other entry as rejected.
 
 import ./channels { Channel, Width }
 import ./licenses { Block }
@@ -16,15 +17,41 @@ pub spec fn is_right(
   splits: [Width],
   cleared: [Clearance],
   plan: [Entry],
-  earlier: [EntryVerdict],
-  verdict: EntryVerdict,
+  decided: [EntryVerdict],
+  position: Int,
 ) -> Bool {
-  require earlier.size < plan.size
+  require 0 <= position < plan.size, decided.size == plan.size
 
-  match plan[earlier.size] {
-    :single(channel) =>
-      is_right_for_single(blocks, raster, cleared, plan, earlier, channel, verdict)
-    :pair(pair) => is_right_for_pair(blocks, raster, splits, cleared, plan, earlier, pair, verdict)
+  ahead = ahead_of(plan, decided, position)
+  verdict = decided[position]
+  match plan[position] {
+    :single(channel) => is_right_for_single(blocks, raster, cleared, plan, ahead, channel, verdict)
+    :pair(pair) => is_right_for_pair(blocks, raster, splits, cleared, plan, ahead, pair, verdict)
+  }
+}
+
+pub spec fn ahead_of(plan: [Entry], decided: [EntryVerdict], position: Int) -> [EntryVerdict] {
+  require 0 <= position < plan.size, decided.size == plan.size
+
+  range_list(0, plan.size).map(other => if outranks(plan, other, position) {
+    decided[other]
+  } else {
+    EntryVerdict.rejected(:single([]))
+  })
+}
+
+// Whether the entry at `a` has priority over the one at `b`. One that's on the air has it over a
+// proposal, and otherwise the earlier has it.
+pub spec fn outranks(plan: [Entry], a: Int, b: Int) -> Bool {
+  require 0 <= a < plan.size, 0 <= b < plan.size
+
+  if is_marked(plan[a]) == is_marked(plan[b]) { a < b } else { is_marked(plan[a]) }
+}
+
+spec fn is_marked(entry: Entry) -> Bool {
+  match entry {
+    :single(channel) => channel.on_air
+    :pair(pair) => pair.on_air
   }
 }
 
@@ -33,15 +60,15 @@ pub spec fn is_right_for_single(
   raster: Raster,
   cleared: [Clearance],
   plan: [Entry],
-  earlier: [EntryVerdict],
+  ahead: [EntryVerdict],
   channel: Channel,
   verdict: EntryVerdict,
 ) -> Bool {
-  is_good = passes(blocks, raster, cleared, plan, earlier, channel)
+  is_good = passes(blocks, raster, cleared, plan, ahead, channel)
   match verdict {
     :accepted => is_good
     :rejected(:single(faults)) =>
-      not is_good and are_its_faults(blocks, raster, cleared, plan, earlier, channel, faults)
+      not is_good and are_its_faults(blocks, raster, cleared, plan, ahead, channel, faults)
     :rejected(:pair(_)) => false
   }
 }
@@ -52,7 +79,7 @@ pub spec fn is_right_for_pair(
   splits: [Width],
   cleared: [Clearance],
   plan: [Entry],
-  earlier: [EntryVerdict],
+  ahead: [EntryVerdict],
   pair: Pair,
   verdict: EntryVerdict,
 ) -> Bool {
@@ -61,8 +88,8 @@ pub spec fn is_right_for_pair(
   split = (transmit.center - receive.center).abs()
   is_allowed = any allowed in splits { allowed == split }
   halves_overlap = rules.bandwidths_overlap(transmit, receive)
-  is_good = passes(blocks, raster, cleared, plan, earlier, transmit)
-    and passes(blocks, raster, cleared, plan, earlier, receive)
+  is_good = passes(blocks, raster, cleared, plan, ahead, transmit)
+    and passes(blocks, raster, cleared, plan, ahead, receive)
     and is_allowed
     and not halves_overlap
 
@@ -70,8 +97,8 @@ pub spec fn is_right_for_pair(
     :accepted => is_good
     :rejected(:single(_)) => false
     :rejected(:pair(faults)) => not is_good
-      and are_its_faults(blocks, raster, cleared, plan, earlier, transmit, faults.transmit)
-      and are_its_faults(blocks, raster, cleared, plan, earlier, receive, faults.receive)
+      and are_its_faults(blocks, raster, cleared, plan, ahead, transmit, faults.transmit)
+      and are_its_faults(blocks, raster, cleared, plan, ahead, receive, faults.receive)
       and (if faults.bad_split is some(given) {
         given == split and not is_allowed
       } else {
@@ -87,12 +114,12 @@ pub spec fn passes(
   raster: Raster,
   cleared: [Clearance],
   plan: [Entry],
-  earlier: [EntryVerdict],
+  ahead: [EntryVerdict],
   channel: Channel,
 ) -> Bool {
   rules.passes_alone(blocks, raster, rules.is_cleared(cleared, channel), channel)
     and every band: Band {
-      not (is_taken(plan, earlier, band) and overlaps(band, channel))
+      not (is_taken(plan, ahead, band) and overlaps(band, channel))
     }
 }
 
@@ -103,47 +130,47 @@ pub spec fn are_its_faults(
   raster: Raster,
   cleared: [Clearance],
   plan: [Entry],
-  earlier: [EntryVerdict],
+  ahead: [EntryVerdict],
   channel: Channel,
   faults: [Fault],
 ) -> Bool {
   is_excused = rules.is_cleared(cleared, channel)
   (every fault in faults {
     if fault is :overlaps(neighbor) {
-      is_in_the_way(plan, earlier, channel, neighbor)
+      is_in_the_way(plan, ahead, channel, neighbor)
     } else {
       rules.is_own_fault(blocks, raster, is_excused, channel, fault)
     }
   })
-    and faults.is_empty() == passes(blocks, raster, cleared, plan, earlier, channel)
+    and faults.is_empty() == passes(blocks, raster, cleared, plan, ahead, channel)
     and rules.has_own_faults(blocks, raster, is_excused, channel, faults)
-    and has_neighbor_faults(plan, earlier, channel, faults)
+    and has_neighbor_faults(plan, ahead, channel, faults)
     and is_in_order(plan, channel, faults)
 }
 
 // Whether a band is the necessary bandwidth of an accepted channel, or of an accepted pair's half.
-pub spec fn is_taken(plan: [Entry], earlier: [EntryVerdict], band: Band) -> Bool {
-  band.position < earlier.size
-    and earlier[band.position] is :accepted
+pub spec fn is_taken(plan: [Entry], ahead: [EntryVerdict], band: Band) -> Bool {
+  band.position < ahead.size
+    and ahead[band.position] is :accepted
     and band_at(plan, band.position, band.half) == band
 }
 
 // Whether a neighbor is accepted and overlaps a channel, with no other between them.
 pub spec fn is_in_the_way(
   plan: [Entry],
-  earlier: [EntryVerdict],
+  ahead: [EntryVerdict],
   channel: Channel,
   neighbor: Neighbor,
 ) -> Bool {
   named = band_at(plan, neighbor.position, neighbor.half) else return false
-  is_taken(plan, earlier, named)
+  is_taken(plan, ahead, named)
     and overlaps(named, channel)
     and match plan[neighbor.position] {
       :single(single) => single.name == neighbor.name
       :pair(pair) => pair.name == neighbor.name
     }
     and every other: Band {
-      if is_taken(plan, earlier, other) {
+      if is_taken(plan, ahead, other) {
         not (named.center < other.center <= channel.center
           or channel.center < other.center < named.center)
       }
@@ -153,12 +180,12 @@ pub spec fn is_in_the_way(
 // Whether a neighbor is named on each side where something that's accepted overlaps a channel.
 pub spec fn has_neighbor_faults(
   plan: [Entry],
-  earlier: [EntryVerdict],
+  ahead: [EntryVerdict],
   channel: Channel,
   faults: [Fault],
 ) -> Bool {
   every band: Band {
-    if is_taken(plan, earlier, band) and overlaps(band, channel) {
+    if is_taken(plan, ahead, band) and overlaps(band, channel) {
       any fault in faults {
         fault is :overlaps(neighbor)
           and is_above(plan, neighbor, channel) == (band.center > channel.center)

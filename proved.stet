@@ -200,11 +200,18 @@ pub proof fn no_two_entries_share_spectrum(
 
   claim not (verdicts[i] is :accepted and verdicts[j] is :accepted)
 
-  // If the earlier entry is accepted, its band is one that the later has to stay clear of.
-  spec half: Direction? = if plan[i] is :pair(_) { some(first) } else { none }
-  prove if verdicts[i] is :accepted {
-    mixed_rules.band_at(plan, i, half) is some(band)
-      and mixed_rules.is_taken(plan, verdicts[..j], band)
+  // If the entry that has priority is accepted, its band is one that the other has to stay clear
+  // of.
+  spec (winner, direction, loser) = if mixed_rules.outranks(plan, i, j) {
+    (i, first, j)
+  } else {
+    (j, second, i)
+  }
+
+  spec half: Direction? = if plan[winner] is :pair(_) { some(direction) } else { none }
+  prove if verdicts[winner] is :accepted {
+    mixed_rules.band_at(plan, winner, half) is some(band)
+      and mixed_rules.is_taken(plan, mixed_rules.ahead_of(plan, verdicts, loser), band)
   }
 }
 
@@ -230,7 +237,8 @@ pub proof fn no_pair_jams_itself_or_has_a_bad_split(
 }
 
 // An entry that would be accepted alone can only lose its place to one that's accepted, so a
-// rejected pair's good half keeps nobody out.
+// rejected pair's good half keeps nobody out. That one is earlier, or else is on the air while the
+// loser isn't.
 pub proof fn only_an_accepted_entry_keeps_another_out(
   blocks: [Block],
   raster: Raster,
@@ -245,7 +253,11 @@ pub proof fn only_an_accepted_entry_keeps_another_out(
   spec alone = grandfathered.validate_entries(blocks, raster, splits, [plan[j]], cleared)
 
   claim if alone[0] is :accepted and verdicts[j] is not :accepted {
-    any i in 0..j { verdicts[i] is :accepted and compete(plan[i], plan[j]) }
+    any i in 0..plan.size {
+      verdicts[i] is :accepted
+        and compete(plan[i], plan[j])
+        and (i < j or (is_working(plan[i]) and not is_working(plan[j])))
+    }
   }
 }
 
@@ -258,6 +270,10 @@ spec fn part(entry: Entry, direction: Direction) -> Channel {
       Channel { name, center: half.center, bandwidth: half.bandwidth, mask: half.mask }
     }
   }
+}
+
+spec fn is_working(entry: Entry) -> Bool {
+  entry is :single(Channel { on_air: true, .. }) | :pair(Pair { on_air: true, .. })
 }
 
 // Whether two entries need some of the same spectrum.
