@@ -261,6 +261,47 @@ pub proof fn only_an_accepted_entry_keeps_another_out(
   }
 }
 
+// A channel that's on the air, and would be accepted alone, can only lose its place to an earlier
+// one that's on the air too.
+pub proof fn no_proposal_costs_a_working_channel_its_place(
+  blocks: [Block],
+  raster: Raster,
+  plan: [Channel],
+  cleared: [Clearance],
+  j: Size,
+) {
+  require j < plan.size, plan[j].on_air
+
+  spec verdicts = validate_grandfathered(blocks, raster, plan, cleared)
+  spec alone = validate_grandfathered(blocks, raster, [plan[j]], cleared)
+
+  claim if alone[0] is :accepted and verdicts[j] is not :accepted {
+    any i in 0..j {
+      plan[i].on_air and verdicts[i] is :accepted and meet(plan[i], plan[j])
+    }
+  }
+}
+
+pub proof fn no_proposal_costs_a_working_entry_its_place(
+  blocks: [Block],
+  raster: Raster,
+  splits: [Width],
+  plan: [Entry],
+  cleared: [Clearance],
+  j: Size,
+) {
+  require j < plan.size, is_working(plan[j])
+
+  spec verdicts = grandfathered.validate_entries(blocks, raster, splits, plan, cleared)
+  spec alone = grandfathered.validate_entries(blocks, raster, splits, [plan[j]], cleared)
+
+  claim if alone[0] is :accepted and verdicts[j] is not :accepted {
+    any i in 0..j {
+      is_working(plan[i]) and verdicts[i] is :accepted and compete(plan[i], plan[j])
+    }
+  }
+}
+
 // One half of a pair. A single channel stands for both of its halves.
 spec fn part(entry: Entry, direction: Direction) -> Channel {
   match entry {
