@@ -8,6 +8,7 @@ pub fn judging_order(on_air: [Bool]) -> List<Size> {
   claim is_ranked(on_air, result)
 
   var order = List<Size>()
+  order.reserve(on_air.size)
   for position, is_marked in on_air {
     invariant every i in order { i < position and on_air[i] }
     invariant every i in 0..position { order.has(i) or not on_air[i] }
