@@ -37,7 +37,8 @@ fn main() -> u8 {
   }
 
   // Every slot is wanted by three pairs. One is on the raster, one is a hertz off it and admitted,
-  // and one has only a good transmit half, which mustn't keep the others out.
+  // and one has only a good transmit half, which mustn't keep the others out. In every other
+  // slot, the admitted one is on the air.
   var plan = List<Entry>(), cleared = List<Clearance>()
   for slot in 0..slot_count {
     center = raster.origin + slot * spacing
@@ -54,7 +55,13 @@ fn main() -> u8 {
     }))
 
     name = "old {slot}"
-    plan.push(:pair(Pair { name, transmit: half(center + split + 1), receive: half(center + 1) }))
+    plan.push(:pair(Pair {
+      name,
+      transmit: half(center + split + 1),
+      receive: half(center + 1),
+      on_air: slot % 2 == 0,
+    }))
+
     cleared.push(Clearance { name, center: center + split + 1 })
     cleared.push(Clearance { name, center: center + 1 })
   }
@@ -65,5 +72,11 @@ fn main() -> u8 {
   verdicts = grandfathered.validate_entries(blocks, raster, [split], plan, cleared)
   accepted = verdicts.count(verdict => verdict is :accepted)
   Console.print("{accepted} of {plan.size} pairs were accepted")
-  if accepted == slot_count { 0 } else { 1 }
+  var kept = 0
+  for position, entry in plan {
+    if entry is :pair(pair) and pair.on_air and verdicts[position] is :accepted { kept += 1 }
+  }
+
+  Console.print("{kept} of those are on the air")
+  if accepted == slot_count and 2 * kept == accepted { 0 } else { 1 }
 }
