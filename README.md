@@ -47,8 +47,9 @@ A channel is accepted if it meets all of these rules:
 - **Edges.** One block holds its whole mask, however faint the outer steps are. The mask may end
   exactly on an edge. Blocks that touch aren't joined, so list them as one if you may use them as one.
   Where blocks overlap, the mask may cross one's edge if another holds all of it.
-- **Neighbors.** Its necessary bandwidth overlaps no accepted channel that's earlier in the list, so
-  list channels that are already on the air first. Bandwidths may touch, and masks may overlap.
+- **Neighbors.** Its necessary bandwidth overlaps no accepted channel that has priority over it. A
+  channel that's marked `on_air: true` has priority over one that isn't, and otherwise the earlier in
+  the list has. Bandwidths may touch, and masks may overlap.
 
 The types rule out a negative frequency or reach, a bandwidth, a spacing or a split that isn't
 positive, and a block whose `low` isn't below its `high`. That's checked as your program builds the
@@ -103,9 +104,32 @@ A verdict here is `:accepted`, `:rejected(:single(faults))` or `:rejected(:pair(
 faults have the fields `transmit`, `receive`, `bad_split` and `halves_overlap`. A `Neighbor` has its
 entry's `position`, and its `half`, which is none for a single channel.
 
+## Entries that are on the air
+Give a `Channel`, or a whole `Pair`, the mark `on_air: true`. An entry without it is a proposal, and no
+proposal can push out a marked entry, wherever each is listed. With the first example's blocks, raster
+and mask:
+
+```stet
+plan = [
+  Channel { name: "New", center: 442_025_000, bandwidth: 11_250, mask },
+  Channel { name: "Ridge", center: 442_025_000, bandwidth: 11_250, mask, on_air: true },
+]
+```
+```text
+New: rejected: its necessary bandwidth overlaps that of Ridge
+Ridge: accepted
+```
+Verdicts still come in the order of your list, and a neighbor's `position` is its position there. The
+mark works in every call, needs no grant, and isn't stopped by the ban below.
+
+It excuses nothing. A marked entry is still rejected if it breaks a rule of its own, or overlaps an
+earlier marked entry that's accepted. It then keeps nobody out, so **a proposal can be accepted where a
+rejected entry is still on the air.** An old channel that's off the raster needs a clearance too.
+
 ## Grandfathered channels
 To admit old channels that are off the raster, list each by its name and center. They're excused from
-the raster, and from nothing else. They get no priority over their neighbors, so list them first.
+the raster, and from nothing else. A clearance gives no priority over neighbors, so also mark those
+that are `on_air`.
 
 ```stet
 cleared = [bandplan.Clearance { name: "Old Mill", center: 442_055_000 }]
@@ -130,8 +154,8 @@ limits src/main.stet
 ```
 
 ## What's proved
-These hold for every plan, with or without pairs and admissions (rules.stet, mixed_rules.stet and
-proved.stet). Here a channel is a single channel or either half of a pair.
+These hold for every plan, with or without pairs, marks and admissions (rules.stet, mixed_rules.stet
+and proved.stet). Here a channel is a single channel or either half of a pair.
 
 What's accepted:
 - An accepted channel's whole mask and necessary bandwidth are inside one licensed block.
@@ -142,6 +166,8 @@ What's accepted:
 - An accepted pair's centers are exactly an allowed split apart, even if both are cleared.
 - Every entry gets one verdict, and one that meets the rules above is accepted. So only an accepted
   entry can keep another out, and never one half of a rejected pair.
+- No proposal costs an entry that's on the air its place. If that entry would be accepted alone, it can
+  only lose to an earlier one that's on the air too, is accepted and overlaps it.
 
 What a rejection says:
 - It gives every rule that the channel breaks, in the order above. Each fault in it is true, and none
@@ -154,7 +180,8 @@ What a rejection says:
   and so none if one holds it all. Each of that block's edges that the mask crosses is named, with
   just the amount that the mask passes it by.
 - If no block has the center, it names the nearest edge. A tie between blocks goes to the first.
-- On each side where an accepted, earlier channel overlaps, the nearest is named, and no other.
+- On each side where an accepted channel that has priority overlaps, the nearest of those is named, and
+  no other.
 
 Validation also ends, and its arithmetic never overflows. `bandplan.validate` and
 `bandplan.validate_entries` excuse nobody, and the compiler checks that the two loops which take
@@ -172,11 +199,13 @@ The ranges of frequencies and widths, and that a block's `low` is below its `hig
 
 ## What's only tested
 - That the claims say what was meant. Whole verdicts are compared with a slow model's, on generated
-  plans at 0 Hz, 442 MHz and 71 GHz.
+  plans at 0 Hz, 442 MHz and 71 GHz, with and without marks.
+- That an entry which is on the air gets the same wording as if there were no proposals.
 - That a value which is out of range does stop the program.
 - The wording of verdicts, including the order in which a pair's faults are printed, and
   `Edge.frequency`, which gives the frequency that's printed for an edge.
 - That a ban stops a program's build, and that no other public function takes clearances.
-- Speed. In 1,000 blocks, about 200,000 channels took 0.4 seconds and 60 MB, and 150,000 pairs took 0.6
+- That a program which has the ban, and no grant, can use the mark.
+- Speed. In 1,000 blocks, about 200,000 channels took 0.5 seconds and 65 MB, and 150,000 pairs took 0.7
   seconds and 90 MB. The tests check how many are accepted, and the time and memory were measured by
   hand. Time grows with channels times blocks.

@@ -2,14 +2,14 @@
 
 import bandplan { Block, Channel, Clearance, Hertz, Mask, Raster, Step, Verdict }
 
-fn repeater(name: Str, center: Hertz) -> Channel {
+fn repeater(name: Str, center: Hertz, on_air: Bool = false) -> Channel {
   mask = Mask.symmetric([
     Step { reach: 5_625, attenuation_db: 0.0 },
     Step { reach: 9_000, attenuation_db: 45.0 },
     Step { reach: 12_500, attenuation_db: 70.0 },
   ])
 
-  Channel { name, center, bandwidth: 11_250, mask }
+  Channel { name, center, bandwidth: 11_250, mask, on_air }
 }
 
 fn print_report(title: Str, plan: [Channel], verdicts: [Verdict]) {
@@ -27,12 +27,12 @@ fn main() {
 
   raster = Raster { origin: 442_000_000, spacing: 12_500 }
 
-  // Channels that are already on the air come first, since the earlier of two keeps its place.
+  // The channels that are on the air have priority over the proposals, wherever they're listed.
   plan = [
-    repeater("Old Mill", 442_055_000),
-    repeater("Old Quay", 442_095_000),
     repeater("Ridge", 442_012_500),
     repeater("Harbor", 442_062_500),
+    repeater("Old Mill", 442_055_000, on_air: true),
+    repeater("Old Quay", 442_095_000, on_air: true),
     repeater("Summit", 442_137_500),
     repeater("Valley", 442_200_000),
   ]

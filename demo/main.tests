@@ -9,6 +9,7 @@ test "admission lets Old Mill in, but not Old Quay" {
   expect strict.contains("Old Mill  rejected: its center is 5,000 Hz above a raster point\n")
   expect rest is some(admitted)
     and admitted.contains("Old Mill  accepted\n")
+    and admitted.contains("Harbor    rejected: its necessary bandwidth overlaps that of Old Mill\n")
     and admitted.contains(
       "Old Quay  rejected: its mask goes 7,500 Hz past the upper edge of block A"
     )
