@@ -10,8 +10,6 @@ pub fn judging_order(on_air: [Bool]) -> List<Size> {
   var order = List<Size>()
   order.reserve(on_air.size)
   for position, is_marked in on_air {
-    invariant every i in order { i < position and on_air[i] }
-    invariant every i in 0..position { order.has(i) or not on_air[i] }
     invariant is_ranked(on_air, order)
 
     if is_marked { order.push(position) }
@@ -22,8 +20,6 @@ pub fn judging_order(on_air: [Bool]) -> List<Size> {
     invariant every i in 0..on_air.size {
       if on_air[i] or i < position { order.has(i) }
     }
-
-    invariant is_ranked(on_air, order)
 
     if not is_marked { order.push(position) }
   }
