@@ -1,0 +1,41 @@
+# Reviews
+
+## 2027-01-07, at 0660e9e (entries that are on the air)
+**No bug was found.**
+
+### What was tried
+Everything was run from a separate program that adds the package as README.md says.
+- 30,000 random plans went through all four calls, and 854,356 verdicts matched a new model's, in
+  wording and in neighbors' positions. They had marks, pairs, clearances, nested blocks, block rasters,
+  ties, repeated entries, odd names, empty masks, and numbers from 0 to the largest Int.
+- The ticket's cases 1 to 6, README.md's two whole programs and the demo give the right answers.
+- Ten ways around the ban were all refused at build time, among them private modules, imports by path,
+  constants, a stored function and a helper module. So was editing a block or a bandwidth out of
+  range. A split of 0 panics, as README.md says.
+- Plans of 200,000 channels took under a second for all four calls together, whether sorted, reversed,
+  all on one frequency or very wide. With 1,000 overlapping blocks that have rasters, they took 3
+  seconds. README.md's figures for time and memory are about right.
+
+### For the owner to decide
+README.md or NOTES.md allows each of these, but each could hurt a user. They use the blocks, raster,
+split, mask and bandwidth of the ticket's cases, unless they say otherwise.
+
+1. **A proposal can be accepted on top of a working repeater** (NOTES.md, questions 1 and 2). Take New at
+   442,050,000, and Mill at 442,055,000, marked but not cleared. Mill is rejected for the raster. New is
+   just "accepted", though it overlaps Mill, and neither verdict mentions the overlap. A program that
+   bans grandfathering can't clear Mill, so it has no way to protect it where it really is. The same
+   happens to a marked pair's good half: after Link at 447,025,000, marked, pair Quarry (442,025,000,
+   447,025,000), marked, is rejected, and Talk is accepted at 442,025,000. Should a marked entry keep
+   proposals out even when it's rejected?
+2. **A clearance lasts if its channel is widened.** Mill, cleared at 442,055,000, is still accepted off
+   the raster with its bandwidth raised to 30,000. Should a clearance name the bandwidth too?
+3. **A block's own raster doesn't bind inside a larger block.** Add a block from 442,020,000 to
+   442,080,000 whose raster has origin 442,000,000 and spacing 25,000. A channel at 442,037,500 is in it
+   and off its raster, but is accepted, since Out holds it too. Should the inner block's raster win?
+4. **A rejection may not name the working repeater that a proposal overlaps.** Take Near at 442,037,500,
+   Ridge at 442,025,000, marked, and Wide at 442,050,000, with bandwidth 45,000 and a mask that reaches
+   22,500. Wide is told only of Near, as the ticket's "nearest" asks. So withdrawing Near looks like a
+   cure, but Wide overlaps Ridge too. Should a marked neighbor always be named?
+5. **The ban doesn't stop a finer raster.** A program that has the ban gets an off-raster channel
+   accepted by passing a spacing of 1. The package can't know the real raster, so whoever relies on the
+   ban has to check the rasters that the program passes.
