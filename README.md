@@ -154,40 +154,44 @@ limits src/main.stet
 ```
 
 ## What's proved
-These hold for every plan, with or without pairs, marks and admissions (rules.stet, mixed_rules.stet
-and proved.stet). Here a channel is a single channel or either half of a pair.
+These hold for every plan, with or without pairs, marks and clearances (rules.stet, mixed_rules.stet
+and proved.stet). Here a channel is a single channel or either half of a pair. An entry is a single
+channel or a whole pair.
 
 What's accepted:
 - An accepted channel's whole mask and necessary bandwidth are inside one licensed block.
   `Mask.symmetric` puts every step that you give it on both sides, however faint it is.
 - No two accepted channels' necessary bandwidths overlap, even by half a hertz.
 - An accepted channel is exactly on the raster of a block that holds its whole mask, unless you listed
-  its name and center as cleared.
+  its name and center as cleared. `bandplan.validate` and `bandplan.validate_entries` excuse nobody.
 - An accepted pair's centers are exactly an allowed split apart, even if both are cleared.
-- Every entry gets one verdict, and one that meets the rules above is accepted. So only an accepted
-  entry can keep another out, and never one half of a rejected pair.
-- No proposal costs an entry that's on the air its place. If that entry would be accepted alone, it can
-  only lose to an earlier one that's on the air too, is accepted and overlaps it.
+- Every entry gets one verdict, and it's accepted if it meets the rules under "Using it" and "Pairs".
+  So only an accepted entry can keep another out, and never one half of a rejected pair.
+- No proposal gets an entry that's on the air rejected. That entry is only rejected for a fault of its
+  own, or for overlapping an earlier, accepted entry that's on the air too.
 
 What a rejection says:
-- It gives every rule that the channel breaks, in the order above. Each fault in it is true, and none
-  is given twice.
-- For a pair, it does so for each half. It gives the split just if that isn't allowed, and says that
-  the halves overlap just if they do.
-- An offset from the raster is measured on the first block that holds the mask. If none does, it's
-  measured on the block that's blamed, or on the plan's raster if there are no blocks.
-- Of your blocks that have the channel's center, it blames the one that holds the most of the mask,
-  and so none if one holds it all. Each of that block's edges that the mask crosses is named, with
-  just the amount that the mask passes it by.
-- If no block has the center, it names the nearest edge. A tie between blocks goes to the first.
-- On each side where an accepted channel that has priority overlaps, the nearest of those is named, and
-  no other.
+- It gives every rule that the channel breaks, in the order raster, mask, edges, neighbors. Each fault
+  in it is true, and none is given twice.
+- For a pair, it does so for each half. It also says if the split isn't allowed, or if the halves
+  overlap, and never says so wrongly.
+- If no block holds the whole mask, one block is blamed. Of those that have the channel's center, it's
+  the one that holds the most of the mask. Each of its edges that the mask crosses is named, with the
+  exact amount.
+- If no block has the center, the nearest block is blamed, and its nearer edge is named. In both cases,
+  a tie goes to the block that's listed first.
+- An offset is measured on the raster of the first block that holds the whole mask, or else on that of
+  the block that's blamed. If there are no blocks, it's measured on the plan's.
+- It names at most one neighbor below the channel and one above. Each is the nearest accepted channel
+  that overlaps it and has priority over it, and a side that has one is never left out. Others may
+  overlap it too, even ones that are on the air.
 
-Validation also ends, and its arithmetic never overflows. `bandplan.validate` and
-`bandplan.validate_entries` excuse nobody, and the compiler checks that the two loops which take
-clearances are only reached through those and the opt-outs.
+Validation also ends, and its arithmetic never overflows. The compiler checks that the code which
+applies clearances is only reached through the four calls on this page.
 
 ### Where the proofs stop
+- They only protect accepted entries. A proposal can be accepted on top of an entry that's rejected,
+  even if that entry is still on the air.
 - They begin at the blocks, rasters, splits, steps and entries that you pass, and end at the verdicts.
   Reading your files comes before that, and the wording of a verdict comes after. So a ban doesn't
   stop a program from passing a finer raster than the real one, for the plan or for a block.
