@@ -39,3 +39,46 @@ split, mask and bandwidth of the ticket's cases, unless they say otherwise.
 5. **The ban doesn't stop a finer raster.** A program that has the ban gets an off-raster channel
    accepted by passing a spacing of 1. The package can't know the real raster, so whoever relies on the
    ban has to check the rasters that the program passes.
+
+## 2027-01-07, at 7370b5a (the same code, where the review above didn't look)
+**No bug was found.**
+
+### What was tried
+Everything was run from separate programs and packages that add this one.
+- **The version before marks** (bea0c54). On 40,000 random plans with no marks, all four calls printed
+  the same 2,323,180 verdicts as it does. Some attenuations were negative or not a number.
+- **Changing one thing at a time,** on 40,000 random plans with marks. The wording is what listing the
+  marked entries first, unmarked, would give. Marking every entry is the same as marking none. The same
+  entries are accepted if the accepted ones alone are marked and the list is shuffled, if blocks are
+  shuffled and repeated, if halves are swapped, or if the plan is listed twice.
+- **Plans read from JSON,** and passed through Stet's binary format. One with no `on_air` reads as all
+  proposals. Eight values that are out of range or not whole were each refused, with no panic.
+- **The ban** held through another package that wraps the opt-out, and through a second copy of this one
+  that such a package bundles, even with their grants. It held in `stet run`, `--dev`, `--debug` and a
+  release. A second program that has no ban of its own isn't covered, as README.md says.
+- **Other builds.** JavaScript, Wasm and Python builds printed the same verdicts as a native one, on
+  3,000 plans at up to 3 THz. 64 tasks calling at once each got their own answer. README.md's first
+  program can be released, and `stet publish` of this package passes.
+- **Other large inputs.** A million pairs, with two million clearances and a million splits, took 1
+  second. Names of 1,000 bytes, masks of 1,000 steps and centers that differ only in their high bits
+  caused no stall. 20,000 pairs in 20,000 blocks took 2 seconds at worst.
+
+### For the owner to decide
+These are besides the five above, and use the same blocks, raster, mask and bandwidth.
+
+6. **Clearing one working repeater can cost another its place** (NOTES.md, question 1). Take Mill at
+   442,055,000, marked, then Ridge at 442,050,000, marked, then the proposal New at 442,037,500 with
+   bandwidth 16,000. With no clearance, Ridge is accepted, and New is rejected for overlapping it. Clear
+   Mill, and Ridge is rejected for overlapping Mill, while New is just "accepted", on top of Ridge. This
+   is case 1's harm, but to a repeater that breaks no rule of its own. Keeping proposals out of every
+   marked entry's bandwidth would stop New in both.
+7. **The mark stops some older programs from building.** The ticket says "Calls that programs make today
+   keep working", and calls do. But a pattern that lists every field, such as
+   `Pair { name, transmit, receive }` or `Channel { name, center, bandwidth, mask: _ }`, builds with
+   bea0c54 and is now refused with `fields-left`. The compiler says to add `..`, so nothing goes wrong
+   silently. Should README.md warn those who upgrade?
+8. **A package that's built on this one looks unproved when it's added.** Take one whose only function
+   calls `bandplan.validate`. `stet add` of it exits with 3 and says "NOT PROVED". It blames alone.stet,
+   lines 28 and 32, and bandplan.stet, line 152, with "Its author needs to fix it". The program still
+   builds, gives the right answer and can be released, and `stet prove deps` passes for this package. So
+   it may be the toolchain's doing, but it could put users off, or stop their scripts.
