@@ -8,6 +8,14 @@ work=$(mktemp -d)
 trap 'rm -rf "$work"' EXIT
 mkdir -p "$work/checker" "$work/program/src"
 
+# When such a package is added, Stet doesn't use our claims to show that our guards can't fail. So
+# no guard may need them, whichever call reaches it. `stet check -v` lists one that does as counted.
+stet check -v > "$work/check.log" 2>&1
+if grep ': counted: ' "$work/check.log"; then
+  echo "these guards need the prover of claims, so a package that reaches one is called unproved"
+  exit 1
+fi
+
 cd "$work/checker"
 cp "$package/package.stet" .
 cat > checker.stet <<'END'
