@@ -210,6 +210,7 @@ The ranges of frequencies and widths, and that a block's `low` is below its `hig
   `Edge.frequency`, which gives the frequency that's printed for an edge.
 - That a ban stops a program's build, and that no other public function takes clearances.
 - That a program which has the ban, and no grant, can use the mark.
+- That a package which is built on this one can be added to a program, and isn't called unproved.
 - Speed. In 1,000 blocks, about 200,000 channels took 0.5 seconds and 65 MB, and 150,000 pairs took 0.7
   seconds and 90 MB. The tests check how many are accepted, and the time and memory were measured by
   hand. Time grows with channels times blocks.

@@ -11,7 +11,7 @@ import ./channels
 import ./licenses
 import ./mixed
 import ./mixed_rules
-import ./occupancy { Band, Occupancy }
+import ./occupancy { Band, Occupancy, channel_band, overlap_fault }
 import ./pairs
 import ./priority { judging_order }
 import ./rasters
@@ -111,7 +111,7 @@ fn decide(blocks: [Block], raster: Raster, cleared: [Clearance], plan: [Channel]
       occupied.has(band)
         == (band.position < plan.size
           and decided[band.position] is :accepted
-          and band == band_at(plan, band.position))
+          and band == channel_band(band.position, plan[band.position]))
     }
 
     invariant every i in order[turn..] { decided[i] is not :accepted }
@@ -131,7 +131,7 @@ fn decide(blocks: [Block], raster: Raster, cleared: [Clearance], plan: [Channel]
     }
 
     channel = plan[position]
-    band = band_at(plan, position)
+    band = channel_band(position, channel)
     is_excused = excused.has(Clearance { name: channel.name, center: channel.center })
     prove is_excused == rules.is_cleared(cleared, channel)
     var faults = own_faults(blocks, raster, rasters_vary, is_excused, channel)
@@ -139,17 +139,17 @@ fn decide(blocks: [Block], raster: Raster, cleared: [Clearance], plan: [Channel]
 
     clashes = occupied.clashes(band)
     prove every i in 0..plan.size {
-      if decided[i] is :accepted { occupied.has(band_at(plan, i)) }
+      if decided[i] is :accepted { occupied.has(channel_band(i, plan[i])) }
     }
 
     prove every i in 0..plan.size {
       if decided[i] is :accepted and rules.bandwidths_overlap(plan[i], channel) {
-        occupancy.overlap(band, band_at(plan, i)) and not clashes.is_empty()
+        occupancy.overlap(band, channel_band(i, plan[i])) and not clashes.is_empty()
       }
     }
 
     prove clashes.is_empty() == rules.is_clear(plan, decided, position)
-    faults.append(clashes.map(other => overlap_fault(plan, other.position)))
+    faults.append(clashes.map(other => overlap_fault(other)))
     prove rules.has_neighbor_faults(plan, decided, position, faults)
     prove rules.is_in_order(plan, position, faults)
 
@@ -162,16 +162,4 @@ fn decide(blocks: [Block], raster: Raster, cleared: [Clearance], plan: [Channel]
   }
 
   decided
-}
-
-fn band_at(plan: [Channel], position: Size) -> Band {
-  require position < plan.size
-
-  Band { position, center: plan[position].center, width: plan[position].bandwidth }
-}
-
-fn overlap_fault(plan: [Channel], position: Size) -> Fault {
-  require position < plan.size
-
-  :overlaps(Neighbor { position, name: plan[position].name })
 }

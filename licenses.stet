@@ -27,6 +27,8 @@ Edge is Shown {
 // Returns the position of the first block that holds a channel's whole mask. Blocks that touch
 // aren't joined, since a mask that lies in both crosses an edge.
 pub fn find_holder(blocks: [Block], channel: Channel) -> Size? {
+  claim if result is some(first) { first < blocks.size }
+
   below = reach(channel.mask.below)
   above = reach(channel.mask.above)
   blocks.find_where(block => has_room(block, channel.center, below, above))

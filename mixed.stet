@@ -4,12 +4,12 @@ import ./alone { own_faults }
 import ./channels { Channel, Width }
 import ./licenses { Block }
 import ./mixed_rules
-import ./occupancy { Band, Occupancy, overlap, overlaps }
-import ./pairs { Direction, Entry, Half, Pair, as_channel, is_on_air, name_of }
+import ./occupancy { Band, Occupancy, channel_band, half_band, overlap, overlap_fault, overlaps }
+import ./pairs { Entry, Pair, as_channel, is_on_air }
 import ./priority { judging_order }
 import ./rasters { Clearance, Raster }
 import ./rules
-import ./verdicts { EntryVerdict, Fault, Neighbor, PairFaults }
+import ./verdicts { EntryVerdict, Fault, PairFaults }
 
 // What every entry of a plan is judged by.
 type Terms {
@@ -115,7 +115,7 @@ fn Progress.judge_pair(self, terms: Terms, plan: [Entry], pair: Pair) -> EntryVe
   split = (pair.transmit.center - pair.receive.center).abs()
   is_allowed = split > 0 and terms.allowed.has(split)
   halves_overlap =
-    overlaps(@half_band(pair.transmit, :transmit), @half_band(pair.receive, :receive))
+    overlaps(half_band(@position, pair, :transmit), half_band(@position, pair, :receive))
   if transmit.is_empty() and receive.is_empty() and is_allowed and not halves_overlap {
     return :accepted
   }
@@ -134,14 +134,16 @@ fn Progress.channel_faults(self, terms: Terms, plan: [Entry], channel: Channel) 
   is_excused = terms.excused.has(Clearance { name: channel.name, center: channel.center })
   prove is_excused == rules.is_cleared(terms.cleared, channel)
   var faults = own_faults(terms.blocks, terms.raster, terms.rasters_vary, is_excused, channel)
-  clashes = @occupied.clashes(@band(channel))
-  faults.append(clashes.map(other => overlap_fault(plan, other)))
+  clashes = @occupied.clashes(channel_band(@position, channel))
+  faults.append(clashes.map(other => overlap_fault(other)))
   faults
 }
 
 // Records the verdict on the next entry. Only an entry that's accepted whole takes up any spectrum.
 fn Progress.record(edit self, plan: [Entry], take verdict: EntryVerdict) {
-  proved require @position < plan.size and @decided.size == plan.size and @follows(plan)
+  from plan
+  require @position < plan.size, @decided.size == plan.size
+  proved require @follows(plan)
   proved require @decided[@position] is not :accepted
   proved require if verdict is :accepted { @has_room_for(plan[@position]) }
   claim @decided == (old @decided).with_item_at(old @position, old verdict)
@@ -149,33 +151,15 @@ fn Progress.record(edit self, plan: [Entry], take verdict: EntryVerdict) {
 
   if verdict is :accepted {
     match plan[@position] {
-      :single(channel) => @occupied.add(@band(channel))
+      :single(channel) => @occupied.add(channel_band(@position, channel))
       :pair(pair) => {
-        @occupied.add(@half_band(pair.transmit, :transmit))
-        @occupied.add(@half_band(pair.receive, :receive))
+        @occupied.add(half_band(@position, pair, :transmit))
+        @occupied.add(half_band(@position, pair, :receive))
       }
     }
   }
 
   @decided[@position] = verdict
-}
-
-fn Progress.band(self, channel: Channel) -> Band {
-  Band { position: @position, center: channel.center, width: channel.bandwidth }
-}
-
-fn Progress.half_band(self, half: Half, direction: Direction) -> Band {
-  Band { position: @position, half: direction, center: half.center, width: half.bandwidth }
-}
-
-fn overlap_fault(plan: [Entry], band: Band) -> Fault {
-  require band.position < plan.size
-
-  :overlaps(Neighbor {
-    position: band.position,
-    name: name_of(plan[band.position]),
-    half: band.half,
-  })
 }
 
 // Whether the occupied bands are those of the accepted entries, and no others.
@@ -187,10 +171,10 @@ spec fn Progress.follows(self, plan: [Entry]) -> Bool {
 
 spec fn Progress.has_room_for(self, entry: Entry) -> Bool {
   match entry {
-    :single(channel) => @is_free(@band(channel))
+    :single(channel) => @is_free(channel_band(@position, channel))
     :pair(pair) => {
-      transmit = @half_band(pair.transmit, :transmit)
-      receive = @half_band(pair.receive, :receive)
+      transmit = half_band(@position, pair, :transmit)
+      receive = half_band(@position, pair, :receive)
       @is_free(transmit) and @is_free(receive) and not overlap(transmit, receive)
     }
   }

@@ -1,12 +1,27 @@
 // The necessary bandwidths of the channels that have been accepted so far.
 
 import sorted { SortedMap }
-import ./channels { Hertz, Width }
-import ./pairs { Direction }
+import ./channels { Channel, Hertz, Width }
+import ./pairs { Direction, Pair }
+import ./verdicts { Fault, Neighbor }
 
 // The necessary bandwidth of the channel that's at `position` in the plan, or of one half of the
-// pair that's there.
-pub data Band { position: Size, half: Direction? = none, center: Hertz, width: Width }
+// pair that's there. It has the entry's name, since looking that up in the plan would take a guard
+// that only claims can prove (test/built_on.sh).
+pub data Band { position: Size, name: Str, half: Direction? = none, center: Hertz, width: Width }
+
+pub fn channel_band(position: Size, channel: Channel) -> Band {
+  Band { position, name: channel.name, center: channel.center, width: channel.bandwidth }
+}
+
+pub fn half_band(position: Size, pair: Pair, direction: Direction) -> Band {
+  half = if direction is :transmit { pair.transmit } else { pair.receive }
+  Band { position, name: pair.name, half: direction, center: half.center, width: half.bandwidth }
+}
+
+pub fn overlap_fault(band: Band) -> Fault {
+  :overlaps(Neighbor { position: band.position, name: band.name, half: band.half })
+}
 
 pub type Occupancy { by_center: SortedMap<Int, Band> }
   claim @by_center.is_valid()
@@ -22,6 +37,8 @@ pub fn Occupancy.new() -> Occupancy {
 }
 
 pub fn Occupancy.add(edit self, band: Band) {
+  from band
+
   proved require every other: Band { not (@has(other) and overlap(band, other)) }
   claim every other: Band { @has(other) == (other == band or (old self).has(other)) }
 

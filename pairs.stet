@@ -12,13 +12,6 @@ pub data Pair { name: Text, transmit: Half, receive: Half, on_air: Bool = false 
 
 pub type Entry = single(Channel) | pair(Pair)
 
-pub fn name_of(entry: Entry) -> Str {
-  match entry {
-    :single(channel) => channel.name
-    :pair(pair) => pair.name
-  }
-}
-
 pub fn is_on_air(entry: Entry) -> Bool {
   match entry {
     :single(channel) => channel.on_air
