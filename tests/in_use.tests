@@ -1,0 +1,80 @@
+// A marked entry transmits whatever its verdict, so no proposal is accepted on top of one.
+
+import bandplan {
+  Channel, Clearance, Entry, Neighbor, validate, validate_entries, validate_grandfathered,
+}
+import grandfathered
+import ./samples { channel, duplex_blocks, duplex_raster, named, pair, single }
+
+fn printed_entries(plan: [Entry], cleared: [Clearance] = []) -> List<Text> {
+  verdicts =
+    grandfathered.validate_entries(duplex_blocks, duplex_raster, [5_000_000], plan, cleared)
+  if cleared.is_empty() {
+    expect validate_entries(duplex_blocks, duplex_raster, [5_000_000], plan) == verdicts
+  }
+
+  verdicts.map(verdict => "{verdict}")
+}
+
+// Every call that can take the plan has to say the same.
+fn printed(plan: [Channel], cleared: [Clearance] = []) -> List<Text> {
+  verdicts = validate_grandfathered(duplex_blocks, duplex_raster, plan, cleared)
+  if cleared.is_empty() {
+    expect validate(duplex_blocks, duplex_raster, plan) == verdicts
+  }
+
+  texts = verdicts.map(verdict => "{verdict}")
+  expect printed_entries(plan.map(each => Entry.single(each)), cleared) == texts
+  texts
+}
+
+const overlap = "its necessary bandwidth overlaps that of"
+const off_raster = "rejected: its center is 5,000 Hz above a raster point"
+const new = named("New", 442_050_000)
+const mill = named("Mill", 442_055_000, on_air: true)
+
+test "a marked channel that's rejected for the raster keeps a proposal out" {
+  expect printed([new, mill]) == ["rejected: {overlap} Mill", off_raster]
+  expect validate(duplex_blocks, duplex_raster, [new, mill])[0]
+    == :rejected([:overlaps(Neighbor { position: 1, name: "Mill" })])
+}
+
+test "a marked pair that's rejected keeps out a proposal, but not a marked entry" {
+  link = single("Link", 447_025_000, on_air: true)
+  quarry = pair("Quarry", 442_025_000, 447_025_000, on_air: true)
+  talk = single("Talk", 442_025_000)
+  lost = "rejected: receive half: {overlap} Link"
+  expect printed_entries([link, quarry, talk])
+    == ["accepted", lost, "rejected: {overlap} Quarry's transmit half"]
+
+  expect printed_entries([link, quarry, single("Talk", 442_025_000, on_air: true)])
+    == ["accepted", lost, "accepted"]
+
+  expect printed_entries([link, pair("Quarry", 442_025_000, 447_025_000), talk])
+    == ["accepted", lost, "accepted"]
+}
+
+test "a marked channel that loses to a cleared one keeps a proposal out" {
+  plan = [mill, named("Ridge", 442_050_000, on_air: true), named("New", 442_037_500, 16_000)]
+  expect printed(plan, [Clearance { name: "Mill", center: 442_055_000 }])
+    == ["accepted", "rejected: {overlap} Mill", "rejected: {overlap} Ridge"]
+}
+
+test "a proposal may touch a marked channel that's rejected, but not overlap it by half a hertz" {
+  center = each(442_062_500, 442_037_500)
+  unmasked = Channel { ..channel(center, 11_250, 5_000), name: "Mill", on_air: true }
+  too_narrow = "rejected: its mask doesn't cover its necessary bandwidth"
+  expect printed([unmasked, Channel { ..new, bandwidth: 13_750 }]) == [too_narrow, "accepted"]
+  expect printed([unmasked, Channel { ..new, bandwidth: 13_751 }])
+    == [too_narrow, "rejected: {overlap} Mill"]
+}
+
+test "a proposed pair that loses a half to a rejected marked channel keeps nobody out" {
+  plan = [
+    pair("Hill", 442_050_000, 447_050_000),
+    single("Mill", 447_055_000, on_air: true),
+    single("Talk", 442_050_000),
+  ]
+
+  expect printed_entries(plan) == ["rejected: receive half: {overlap} Mill", off_raster, "accepted"]
+}
