@@ -302,6 +302,40 @@ pub proof fn no_proposal_costs_a_working_entry_its_place(
   }
 }
 
+// A channel that's on the air transmits whatever its verdict, so this doesn't look at that.
+pub proof fn no_proposal_is_accepted_on_a_working_channel(
+  blocks: [Block],
+  raster: Raster,
+  plan: [Channel],
+  cleared: [Clearance],
+  i: Size,
+  j: Size,
+  half_hertz: Int,
+) {
+  require i < plan.size, plan[i].on_air, needs(plan[i], half_hertz)
+  require j < plan.size, not plan[j].on_air, needs(plan[j], half_hertz)
+
+  claim validate_grandfathered(blocks, raster, plan, cleared)[j] is not :accepted
+}
+
+pub proof fn no_proposal_is_accepted_on_a_working_entry(
+  blocks: [Block],
+  raster: Raster,
+  splits: [Width],
+  plan: [Entry],
+  cleared: [Clearance],
+  i: Size,
+  first: Direction,
+  j: Size,
+  second: Direction,
+  half_hertz: Int,
+) {
+  require i < plan.size, is_working(plan[i]), needs(part(plan[i], first), half_hertz)
+  require j < plan.size, not is_working(plan[j]), needs(part(plan[j], second), half_hertz)
+
+  claim grandfathered.validate_entries(blocks, raster, splits, plan, cleared)[j] is not :accepted
+}
+
 // One half of a pair. A single channel stands for both of its halves.
 spec fn part(entry: Entry, direction: Direction) -> Channel {
   match entry {
