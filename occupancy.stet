@@ -2,6 +2,7 @@
 
 import sorted { SortedMap }
 import ./channels { Channel, Hertz, Width }
+import ./licenses { Side }
 import ./pairs { Direction, Pair }
 import ./verdicts { Fault, Neighbor }
 
@@ -93,6 +94,11 @@ fn Occupancy.above(self, center: Hertz) -> Band? {
   }
 
   @by_center.iter().greater_than(center).first()?.value
+}
+
+// A neighbor that has the same center counts as being below.
+pub fn side_of(neighbor: Band, band: Band) -> Side {
+  if neighbor.center <= band.center { :lower } else { :upper }
 }
 
 pub fn overlaps(a: Band, b: Band) -> Bool {
