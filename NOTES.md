@@ -1,13 +1,7 @@
 # Notes
 
 ## Open questions about the spec
-1. What if two entries that are both on the air overlap? The ticket says that each keeps its place, but
-   rule 2 forbids accepting both. For now the earlier wins, and the later is rejected and told of it.
-2. What if an entry that's on the air breaks a rule of its own, such as an edge, the raster or its split?
-   For now it's rejected, by rules 1, 3 and 8. By rule 9 it then keeps nobody out, so a proposal can be
-   accepted on a frequency that it's still using.
-3. May a rejected proposal's "nearest overlapping neighbor" be a later proposal that was accepted? For
-   now it's never named, even if it's the nearest, since it isn't at fault (rules 6 and 11).
+None.
 
 ## Rules that must always hold
 Here a channel is a single channel or either half of a pair.
@@ -23,9 +17,12 @@ Here a channel is a single channel or either half of a pair.
 7. A program that bans the opt-out has no other way to admit a channel. The one line that bans
    `validate_grandfathered` is enough, for halves too.
 8. A pair is accepted whole or not at all, and its centers are then exactly an allowed split apart.
-9. A rejected entry never costs another its place, even if one of its halves has no fault.
+9. A rejected proposal never costs another entry its place, even if one of its halves has no fault. A
+   rejected entry that's on the air keeps proposals out, but never another that's on the air.
 10. No proposal ever costs an entry that's on the air its place.
 11. A plan with no marks gets the same verdicts and wording as it did before there were marks.
+12. No accepted proposal's necessary bandwidth overlaps that of any entry that's on the air, whether
+    that entry is accepted or rejected.
 
 ## Other rules
 - Blocks may be listed in any order, and may overlap.
@@ -45,9 +42,9 @@ Here a channel is a single channel or either half of a pair.
 - Faults come in the order raster, mask, edges, neighbors, with the lower side first and none twice.
 - A pair's faults come in the order transmit half, receive half, split, halves that overlap.
 - Either half may be the higher, and they needn't share a block. Their bandwidths may touch.
-- A proposal's neighbors are the accepted entries that are on the air, and the earlier accepted
-  proposals. Those of an entry that's on the air are only the earlier accepted ones that are on the air.
-- Each half of an accepted pair is a neighbor in its own right, but never to its own other half.
+- A proposal's neighbors are all the entries that are on the air, and the earlier accepted proposals.
+  Those of an entry that's on the air are only the earlier accepted ones that are on the air.
+- Each half of such a pair is a neighbor in its own right, but never to its own other half.
 - Only the nearest neighbor on each side is named. One with the same center counts as being below.
 - A neighbor is printed by its name, and its half if it's in a pair. Its center isn't printed.
 - A channel whose center is in no block is rejected, even if its mask is empty.

@@ -9,8 +9,10 @@ must terminate
 import ./alone { own_faults }
 import ./channels
 import ./licenses
+import ./marked { Marked }
 import ./mixed
 import ./mixed_rules
+import ./neighbors
 import ./occupancy { Band, Occupancy, channel_band, overlap_fault }
 import ./pairs
 import ./priority { judging_order }
@@ -45,8 +47,9 @@ pub type Rejection = verdicts.Rejection
 pub type PairFaults = verdicts.PairFaults
 
 // Returns a verdict for each channel of the plan, in the same order. Of two channels that overlap,
-// one that's on the air wins over a proposal, and otherwise the earlier wins. A channel that's
-// rejected keeps nobody out.
+// one that's on the air wins over a proposal, and otherwise the earlier wins. A proposal that's
+// rejected keeps nobody out, but a channel that's on the air keeps proposals out even if it's
+// rejected.
 pub fn validate(blocks: [Block], raster: Raster, plan: [Channel]) -> List<Verdict> uses nothing {
   claim result.size == plan.size
   claim every i in 0..plan.size { rules.is_right(blocks, raster, [], plan, result, i) }
@@ -98,9 +101,10 @@ fn decide(blocks: [Block], raster: Raster, cleared: [Clearance], plan: [Channel]
 
   excused = Set.of(cleared)
   rasters_vary = blocks.any(block => block.raster is not none)
+  marked = Marked.of(marked_bands(plan))
   var occupied = Occupancy.new()
 
-  // Until its turn, a channel counts as rejected, and so keeps nobody out.
+  // Until its turn, a channel counts as rejected, and so occupies nothing.
   var decided = List.filled(plan.size, Verdict.rejected([]))
   order = judging_order(plan.map(channel => channel.on_air))
   for turn, position in order {
@@ -137,7 +141,7 @@ fn decide(blocks: [Block], raster: Raster, cleared: [Clearance], plan: [Channel]
     var faults = own_faults(blocks, raster, rasters_vary, is_excused, channel)
     prove rules.is_in_order(plan, position, faults)
 
-    clashes = occupied.clashes(band)
+    clashes = neighbors.clashes(marked, occupied, channel.on_air, band)
     prove every i in 0..plan.size {
       if decided[i] is :accepted { occupied.has(channel_band(i, plan[i])) }
     }
@@ -162,4 +166,13 @@ fn decide(blocks: [Block], raster: Raster, cleared: [Clearance], plan: [Channel]
   }
 
   decided
+}
+
+fn marked_bands(plan: [Channel]) -> List<Band> {
+  var bands = List<Band>()
+  for position, channel in plan {
+    if channel.on_air { bands.push(channel_band(position, channel)) }
+  }
+
+  bands
 }

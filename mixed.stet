@@ -3,7 +3,9 @@
 import ./alone { own_faults }
 import ./channels { Channel, Width }
 import ./licenses { Block }
+import ./marked { Marked }
 import ./mixed_rules
+import ./neighbors
 import ./occupancy { Band, Occupancy, channel_band, half_band, overlap, overlap_fault, overlaps }
 import ./pairs { Entry, Pair, as_channel, is_on_air }
 import ./priority { judging_order }
@@ -18,6 +20,7 @@ type Terms {
   rasters_vary: Bool,
   allowed: Set<Width>,
   excused: Set<Clearance>,
+  marked: Marked,
   // The lists that the two sets were made from, which the rules are stated by.
   splits: ProofOnly<List<Width>>,
   cleared: ProofOnly<List<Clearance>>,
@@ -27,7 +30,7 @@ type Terms {
   claim every clearance: Clearance { @excused.has(clearance) == @cleared.has(clearance) }
 
 // The verdicts so far, and the spectrum that the accepted entries take up. Until its turn, an entry
-// counts as rejected, and so keeps nobody out. `position` is that of the entry whose turn it is.
+// counts as rejected, and so occupies nothing. `position` is that of the entry whose turn it is.
 type Progress { decided: List<EntryVerdict>, occupied: Occupancy, position: Size = 0 }
 
 pub fn decide(
@@ -49,6 +52,7 @@ pub fn decide(
     rasters_vary,
     allowed: Set.of(splits),
     excused: Set.of(cleared),
+    marked: Marked.of(marked_bands(plan)),
     splits: proof_only(splits),
     cleared: proof_only(cleared),
   }
@@ -62,8 +66,7 @@ pub fn decide(
   for turn, position in order {
     invariant progress.decided.size == plan.size
 
-    // A rejected pair leaves nothing behind, so later entries are judged by the accepted ones
-    // alone.
+    // A rejected pair leaves nothing occupied, even if one of its halves has no fault.
     invariant progress.follows(plan)
     invariant every i in order[turn..] { progress.decided[i] is :rejected(:single([])) }
     invariant every i in order[..turn] {
@@ -92,6 +95,22 @@ pub fn decide(
   }
 
   progress.decided
+}
+
+fn marked_bands(plan: [Entry]) -> List<Band> {
+  var bands = List<Band>()
+  for position, entry in plan {
+    if not is_on_air(entry) { continue }
+    match entry {
+      :single(channel) => bands.push(channel_band(position, channel))
+      :pair(pair) => {
+        bands.push(half_band(position, pair, :transmit))
+        bands.push(half_band(position, pair, :receive))
+      }
+    }
+  }
+
+  bands
 }
 
 fn Progress.judge_single(self, terms: Terms, plan: [Entry], channel: Channel) -> EntryVerdict {
@@ -134,12 +153,13 @@ fn Progress.channel_faults(self, terms: Terms, plan: [Entry], channel: Channel) 
   is_excused = terms.excused.has(Clearance { name: channel.name, center: channel.center })
   prove is_excused == rules.is_cleared(terms.cleared, channel)
   var faults = own_faults(terms.blocks, terms.raster, terms.rasters_vary, is_excused, channel)
-  clashes = @occupied.clashes(channel_band(@position, channel))
+  band = channel_band(@position, channel)
+  clashes = neighbors.clashes(terms.marked, @occupied, channel.on_air, band)
   faults.append(clashes.map(other => overlap_fault(other)))
   faults
 }
 
-// Records the verdict on the next entry. Only an entry that's accepted whole takes up any spectrum.
+// Records the verdict on the next entry. Only an entry that's accepted whole occupies anything.
 fn Progress.record(edit self, plan: [Entry], take verdict: EntryVerdict) {
   from plan
   require @position < plan.size, @decided.size == plan.size

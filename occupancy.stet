@@ -46,17 +46,18 @@ pub fn Occupancy.add(edit self, band: Band) {
   _ = @by_center.put(band.center, band)
 }
 
-// Returns the nearest band on each side that overlaps this one, the lower first. The bands here are
-// apart, so one that's farther away can only overlap it if the nearest on that side does too.
-pub fn Occupancy.clashes(self, band: Band) -> List<Band> {
-  claim every other in result { @has(other) and overlap(band, other) }
-  claim every other: Band {
-    if @has(other) and overlap(band, other) {
-      any named in result { (named.center > band.center) == (other.center > band.center) }
-    }
+// Returns the nearest band on one side of this one, if it overlaps. The bands here are apart, so
+// one that's farther away can only overlap it if the nearest on that side does too.
+pub fn Occupancy.clash(self, side: Side, band: Band) -> Band? {
+  claim if result is some(named) {
+    @has(named) and overlap(band, named) and side_of(named, band) == side
   }
 
-  claim every named in result {
+  claim every other: Band {
+    if @has(other) and overlap(band, other) and side_of(other, band) == side { result is not none }
+  }
+
+  claim if result is some(named) {
     every other: Band {
       if @has(other) {
         not (named.center < other.center <= band.center
@@ -65,13 +66,8 @@ pub fn Occupancy.clashes(self, band: Band) -> List<Band> {
     }
   }
 
-  claim result.size <= 1
-    or (result.size == 2 and result[0].center <= band.center < result[1].center)
-
-  var found = List<Band>()
-  if @at_or_below(band.center) is some(lower) and overlaps(band, lower) { found.push(lower) }
-  if @above(band.center) is some(upper) and overlaps(band, upper) { found.push(upper) }
-  found
+  nearest = try (if side is :lower { @at_or_below(band.center) } else { @above(band.center) })
+  if overlaps(band, nearest) { nearest } else { none }
 }
 
 fn Occupancy.at_or_below(self, center: Hertz) -> Band? {

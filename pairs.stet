@@ -19,7 +19,13 @@ pub fn is_on_air(entry: Entry) -> Bool {
   }
 }
 
-// A half is judged, and cleared, as a channel that has its pair's name.
+// A half is judged, and cleared, as a channel that has its pair's name and mark.
 pub fn as_channel(pair: Pair, half: Half) -> Channel {
-  Channel { name: pair.name, center: half.center, bandwidth: half.bandwidth, mask: half.mask }
+  Channel {
+    name: pair.name,
+    center: half.center,
+    bandwidth: half.bandwidth,
+    mask: half.mask,
+    on_air: pair.on_air,
+  }
 }

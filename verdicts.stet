@@ -18,8 +18,8 @@ pub type Fault =
   | outside_edge(Edge)
   // The list of licensed blocks is empty, so there's no edge to name.
   | no_blocks
-  // The necessary bandwidth overlaps that of an accepted channel. Only the nearest is named on each
-  // side.
+  // The necessary bandwidth overlaps that of an accepted channel, or a proposal's overlaps that of
+  // any that's on the air. Only one is named on each side.
   | overlaps(Neighbor)
 
 // Names needn't be unique, so this has the entry's index in the plan too. A single channel has no

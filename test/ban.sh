@@ -101,6 +101,7 @@ fn main() {
   without_pairs: List<List<Channel>> = [
     [channel("New", 442_025_000), channel("Ridge", 442_025_000, on_air: true)],
     [channel("New", 442_025_000), channel("Ridge", 442_025_000)],
+    [channel("New", 442_050_000), channel("Mill", 442_055_000, on_air: true)],
     [
       channel("First", 442_025_000),
       wide,
@@ -138,6 +139,7 @@ overlap='its necessary bandwidth overlaps that of'
 cat > marked.txt <<END
 rejected: $overlap Ridge | accepted
 accepted | rejected: $overlap New
+rejected: $overlap Mill | rejected: its center is 5,000 Hz above a raster point
 accepted | rejected: $overlap First; $overlap Ridge | accepted | rejected: $overlap First
 rejected: receive half: $overlap Link | accepted | accepted
 rejected: $overlap Ridge's transmit half; $overlap Harbor's transmit half | accepted | accepted

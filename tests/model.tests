@@ -107,12 +107,51 @@ fn raster_faults(blocks: [Block], raster: Raster, channel: Channel) -> List<Faul
 
 data Owner { neighbor: Neighbor, center: Int }
 
-// `owners` has the accepted channel or half that takes up each half hertz.
-fn neighbor_faults(owners: Map<Int, Owner>, channel: Channel) -> List<Fault> {
-  met = needed(channel).keys().sorted().filter_map(sliver => owners.get(sliver))
-  below = met.filter(owner => owner.center <= channel.center)
-  above = met.filter(owner => owner.center > channel.center)
-  (below.last_items(1) + above.first_items(1)).map(owner => Fault.overlaps(owner.neighbor))
+fn owner_of(position: Size, half: Direction?, channel: Channel) -> Owner {
+  Owner { neighbor: Neighbor { position, name: channel.name, half }, center: channel.center }
+}
+
+// A marked channel or half, with all the half hertz that it needs, in order.
+data Working { owner: Owner, slivers: List<Int> }
+
+// `owners` has the accepted channel or half that takes up each half hertz. `working` has the marked
+// ones that keep this channel out, in the order that breaks a tie.
+fn neighbor_faults(owners: Map<Int, Owner>, working: [Working], channel: Channel) -> List<Fault> {
+  slivers = needed(channel)
+  met = slivers.keys().sorted().filter_map(sliver => owners.get(sliver))
+  below = met.last_where(owner => owner.center <= channel.center)
+  above = met.first_where(owner => owner.center > channel.center)
+
+  heard = working.filter(each => each.slivers.any(sliver => slivers.has(sliver)))
+  heard_below = heard.filter(each => each.owner.center <= channel.center)
+  heard_above = heard.filter(each => each.owner.center > channel.center)
+  ends_highest = heard_below.max_by(each => each.slivers[each.slivers.size - 1])?.owner
+  begins_lowest = heard_above.min_by(each => each.slivers[0])?.owner
+
+  [below else ends_highest, above else begins_lowest].filter_map(
+    named => named.map(owner => Fault.overlaps(owner.neighbor))
+  )
+}
+
+fn working_channels(plan: [Entry]) -> List<Working> {
+  var working = List<Working>()
+  for position, entry in plan {
+    if not is_marked(entry) { continue }
+    parts: List<(Direction?, Channel)> = match entry {
+      :single(channel) => [(none, channel)]
+      :pair(pair) => [
+        (:transmit, channel_of(pair.name, pair.transmit)),
+        (:receive, channel_of(pair.name, pair.receive)),
+      ]
+    }
+
+    for (half, channel) in parts {
+      slivers = needed(channel).keys().sorted()
+      working.push(Working { owner: owner_of(position, half, channel), slivers })
+    }
+  }
+
+  working
 }
 
 fn channel_faults(
@@ -120,18 +159,18 @@ fn channel_faults(
   raster: Raster,
   cleared: [Clearance],
   owners: Map<Int, Owner>,
+  working: [Working],
   channel: Channel,
 ) -> List<Fault> {
   is_cleared = cleared.any(each => each.name == channel.name and each.center == channel.center)
   var faults = List<Fault>()
   if not is_cleared { faults.append(raster_faults(blocks, raster, channel)) }
   if not masked(channel).has_all(needed(channel)) { faults.push(:mask_too_narrow) }
-  faults + edge_faults(blocks, channel) + neighbor_faults(owners, channel)
+  faults + edge_faults(blocks, channel) + neighbor_faults(owners, working, channel)
 }
 
 fn occupy(edit owners: Map<Int, Owner>, position: Size, half: Direction?, channel: Channel) {
-  neighbor = Neighbor { position, name: channel.name, half }
-  for sliver in needed(channel) { owners[sliver] = Owner { neighbor, center: channel.center } }
+  for sliver in needed(channel) { owners[sliver] = owner_of(position, half, channel) }
 }
 
 fn model(blocks: [Block], raster: Raster, plan: [Channel], cleared: [Clearance]) -> List<Verdict> {
@@ -148,7 +187,8 @@ fn is_marked(entry: Entry) -> Bool {
 }
 
 // Does what a coordinator had to do by hand: moves the entries that are on the air to the front,
-// lets the earlier win, and puts the verdicts back in the plan's order.
+// lets the earlier win, and puts the verdicts back in the plan's order. A proposal also has to
+// stay clear of every entry that's on the air.
 fn entries_model(
   blocks: [Block],
   raster: Raster,
@@ -157,11 +197,13 @@ fn entries_model(
   cleared: [Clearance],
 ) -> List<EntryVerdict> {
   var owners = Map<Int, Owner>(), verdicts = Map<Int, EntryVerdict>()
+  all_working = working_channels(plan)
   numbered = List.filled_by(plan.size, position => (position, plan[position]))
   for (position, entry) in numbered.sorted_by(((_, entry)) => not is_marked(entry)) {
+    working = if is_marked(entry) { all_working[..0] } else { all_working[..] }
     match entry {
       :single(channel) => {
-        faults = channel_faults(blocks, raster, cleared, owners, channel)
+        faults = channel_faults(blocks, raster, cleared, owners, working, channel)
         if faults.is_empty() {
           occupy(edit owners, position, none, channel)
           verdicts[position] = :accepted
@@ -174,8 +216,8 @@ fn entries_model(
         receive = channel_of(pair.name, pair.receive)
         split = max(transmit.center, receive.center) - min(transmit.center, receive.center)
         faults = PairFaults {
-          transmit: channel_faults(blocks, raster, cleared, owners, transmit),
-          receive: channel_faults(blocks, raster, cleared, owners, receive),
+          transmit: channel_faults(blocks, raster, cleared, owners, working, transmit),
+          receive: channel_faults(blocks, raster, cleared, owners, working, receive),
           bad_split: if splits.any(allowed => allowed == split) { none } else { some(split) },
           halves_overlap: needed(transmit).has_any(needed(receive)),
         }

@@ -45,7 +45,7 @@ test "a proposal isn't told of a later proposal" {
 
 test "of two channels that are on the air the earlier wins, and no proposal is blamed" {
   plan = [named("New", 442_050_000), ridge, Channel { ..wide, on_air: true }]
-  expect printed(plan) == ["accepted", "accepted", "rejected: {overlap} Ridge"]
+  expect printed(plan) == ["rejected: {overlap} Wide", "accepted", "rejected: {overlap} Ridge"]
 }
 
 test "a clearance isn't a mark" {
@@ -55,9 +55,8 @@ test "a clearance isn't a mark" {
     == ["rejected: {overlap} Ridge", "accepted"]
 }
 
-test "a mark isn't a clearance, and a marked channel that's rejected keeps nobody out" {
-  plan = [named("New", 442_050_000), named("Mill", 442_055_000, on_air: true)]
-  expect verdicts(plan) == [:accepted, :rejected([:off_raster(5_000)])]
+test "a mark isn't a clearance" {
+  expect verdicts([named("Mill", 442_055_000, on_air: true)]) == [:rejected([:off_raster(5_000)])]
 }
 
 fn entry_verdicts(plan: [Entry]) -> List<EntryVerdict> {
@@ -104,17 +103,24 @@ test "a pair that's cleared and on the air keeps its place" {
     == ["rejected: {overlap} Mill's transmit half", "accepted"]
 }
 
-test "a mark excuses no split, and a marked pair that's rejected keeps nobody out" {
+test "a mark excuses no split, and a marked pair that's rejected for one keeps a proposal out" {
   plan = [single("New", 442_025_000), pair("Odd", 442_025_000, 447_050_000, on_air: true)]
-  expect printed_entries(plan) == ["accepted", "rejected: its split of 5,025,000 Hz isn't allowed"]
+  expect printed_entries(plan) == [
+    "rejected: {overlap} Odd's transmit half",
+    "rejected: its split of 5,025,000 Hz isn't allowed",
+  ]
 }
 
-test "a marked pair that loses to an earlier marked entry keeps nobody out" {
+test "a marked pair that loses to an earlier marked entry keeps out a proposal that's listed first" {
   plan = [
     single("Talk", 442_025_000),
     single("Link", 447_025_000, on_air: true),
     pair("Quarry", 442_025_000, 447_025_000, on_air: true),
   ]
 
-  expect printed_entries(plan) == ["accepted", "accepted", "rejected: receive half: {overlap} Link"]
+  expect printed_entries(plan) == [
+    "rejected: {overlap} Quarry's transmit half",
+    "accepted",
+    "rejected: receive half: {overlap} Link",
+  ]
 }
