@@ -78,3 +78,50 @@ test "a proposed pair that loses a half to a rejected marked channel keeps nobod
 
   expect printed_entries(plan) == ["rejected: receive half: {overlap} Mill", off_raster, "accepted"]
 }
+
+const near = named("Near", 442_037_500)
+const ridge = named("Ridge", 442_025_000, on_air: true)
+const wide = Channel { ..channel(442_050_000, 45_000, 22_500), name: "Wide" }
+
+test "a proposal is told of a marked channel, and not of a nearer proposal" {
+  expect printed([near, ridge, wide]) == ["accepted", "accepted", "rejected: {overlap} Ridge"]
+}
+
+test "a side that no marked channel overlaps names the nearest earlier proposal" {
+  plan = [near, ridge, named("Far", 442_075_000), wide, named("Later", 442_062_500)]
+  expect printed(plan)[3..] == ["rejected: {overlap} Ridge; {overlap} Far", "accepted"]
+}
+
+test "below, the marked channel that ends highest is named, and a tie goes to the earlier" {
+  plan = [
+    named("Narrow", each(442_045_000, 442_043_000), 2_000, on_air: true),
+    named("Broad", 442_036_000, 24_000, on_air: true),
+    named("Twin", 442_042_000, 12_000, on_air: true),
+    new,
+  ]
+
+  expect printed(plan)[3] == "rejected: {overlap} Broad"
+}
+
+test "above, the marked channel that begins lowest is named, even over an accepted one" {
+  plan = [
+    named("Good", 442_062_500, 14_000, on_air: true),
+    named("Broad", 442_064_000, 24_000, on_air: true),
+    named("Twin", 442_058_000, 12_000, on_air: true),
+    new,
+  ]
+
+  expect printed(plan)[0] == "accepted"
+  expect printed(plan)[3] == "rejected: {overlap} Broad"
+}
+
+test "a marked channel that has the same center counts as below" {
+  plan = [new, mill, named("Same", 442_050_000, 2_000, on_air: true)]
+  expect printed(plan)[0] == "rejected: {overlap} Same; {overlap} Mill"
+}
+
+test "of a marked pair's halves that tie, the transmit half is named" {
+  center = each(442_045_000, 442_055_000)
+  expect printed_entries([Entry.single(new), pair("Loop", center, center, on_air: true)])[0]
+    == "rejected: {overlap} Loop's transmit half"
+}
