@@ -4,8 +4,8 @@
 must be proved
 
 import ./bandplan {
-  Block, Channel, Clearance, Direction, Edge, Entry, Mask, Pair, Raster, Step, Width, validate,
-  validate_entries, validate_grandfathered,
+  Block, Channel, Clearance, Direction, Edge, Entry, EntryVerdict, Fault, Mask, Pair, Raster, Step,
+  Width, validate, validate_entries, validate_grandfathered,
 }
 import ./channels { reach }
 import ./grandfathered
@@ -334,6 +334,73 @@ pub proof fn no_proposal_is_accepted_on_a_working_entry(
   require j < plan.size, not is_working(plan[j]), needs(part(plan[j], second), half_hertz)
 
   claim grandfathered.validate_entries(blocks, raster, splits, plan, cleared)[j] is not :accepted
+}
+
+// A proposal that overlaps a working channel is told of one on that side, so withdrawing other
+// proposals never looks like a cure.
+pub proof fn no_rejection_hides_a_working_channel(
+  blocks: [Block],
+  raster: Raster,
+  plan: [Channel],
+  cleared: [Clearance],
+  i: Size,
+  j: Size,
+) {
+  require i < plan.size, plan[i].on_air, j < plan.size, not plan[j].on_air, meet(plan[i], plan[j])
+
+  claim validate_grandfathered(blocks, raster, plan, cleared)[j] is :rejected(faults)
+    and any fault in faults {
+      fault is :overlaps(named)
+        and named.position < plan.size
+        and plan[named.position].on_air
+        and stands_for(plan[named.position], plan[i], plan[j])
+    }
+}
+
+pub proof fn no_rejection_hides_a_working_entry(
+  blocks: [Block],
+  raster: Raster,
+  splits: [Width],
+  plan: [Entry],
+  cleared: [Clearance],
+  i: Size,
+  first: Direction,
+  j: Size,
+  second: Direction,
+) {
+  require i < plan.size, is_working(plan[i]), j < plan.size, not is_working(plan[j])
+  require meet(part(plan[i], first), part(plan[j], second))
+
+  spec verdict = grandfathered.validate_entries(blocks, raster, splits, plan, cleared)[j]
+
+  claim any fault in faults_of(verdict, second) {
+    fault is :overlaps(named)
+      and named.position < plan.size
+      and is_working(plan[named.position])
+      and stands_for(
+        part(plan[named.position], named.half else :transmit),
+        part(plan[i], first),
+        part(plan[j], second),
+      )
+  }
+}
+
+// Whether `named` needs some of a proposal's spectrum, and is on the same side of it as `hidden`.
+spec fn stands_for(named: Channel, hidden: Channel, proposal: Channel) -> Bool {
+  meet(named, proposal) and (named.center > proposal.center) == (hidden.center > proposal.center)
+}
+
+// The faults of one half of a pair, or of a single channel.
+spec fn faults_of(verdict: EntryVerdict, direction: Direction) -> [Fault] {
+  match verdict {
+    :accepted => []
+    :rejected(:single(faults)) => faults
+    :rejected(:pair(faults)) => if direction is :transmit {
+      faults.transmit
+    } else {
+      faults.receive
+    }
+  }
 }
 
 // One half of a pair. A single channel stands for both of its halves.

@@ -128,7 +128,7 @@ fn neighbor_faults(owners: Map<Int, Owner>, working: [Working], channel: Channel
   ends_highest = heard_below.max_by(each => each.slivers[each.slivers.size - 1])?.owner
   begins_lowest = heard_above.min_by(each => each.slivers[0])?.owner
 
-  [below else ends_highest, above else begins_lowest].filter_map(
+  [ends_highest else below, begins_lowest else above].filter_map(
     named => named.map(owner => Fault.overlaps(owner.neighbor))
   )
 }
