@@ -45,7 +45,10 @@ Here a channel is a single channel or either half of a pair.
 - A proposal's neighbors are all the entries that are on the air, and the earlier accepted proposals.
   Those of an entry that's on the air are only the earlier accepted ones that are on the air.
 - Each half of such a pair is a neighbor in its own right, but never to its own other half.
-- Only the nearest neighbor on each side is named. One with the same center counts as being below.
+- At most one neighbor on each side is named. One with the same center counts as being below.
+- A proposal is told of a neighbor that's on the air, if one overlaps it on that side: below, the one
+  whose bandwidth ends highest, and above, the one whose bandwidth begins lowest. A tie goes to the
+  earlier in the list, and then to a transmit half. In every other case the nearest neighbor is named.
 - A neighbor is printed by its name, and its half if it's in a pair. Its center isn't printed.
 - A channel whose center is in no block is rejected, even if its mask is empty.
 - A clearance's name has to match exactly, in case too. One that matches no channel is ignored.

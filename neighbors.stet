@@ -14,8 +14,8 @@ pub fn clashes(marked: Marked, occupied: Occupancy, on_air: Bool, band: Band) ->
 }
 
 // A marked entry keeps proposals out even if it's rejected, but only an accepted one keeps out
-// another that's marked.
+// another that's marked. It's named ahead of any proposal, since withdrawing that would be no cure.
 fn clash(marked: Marked, occupied: Occupancy, on_air: Bool, side: Side, band: Band) -> Band? {
   if on_air { return occupied.clash(side, band) }
-  occupied.clash(side, band) else marked.clash(side, band)
+  marked.clash(side, band) else occupied.clash(side, band)
 }
