@@ -92,11 +92,6 @@ fn Occupancy.above(self, center: Hertz) -> Band? {
   @by_center.iter().greater_than(center).first()?.value
 }
 
-// A neighbor that has the same center counts as being below.
-pub fn side_of(neighbor: Band, band: Band) -> Side {
-  if neighbor.center <= band.center { :lower } else { :upper }
-}
-
 pub fn overlaps(a: Band, b: Band) -> Bool {
   claim result == overlap(a, b)
 
@@ -108,6 +103,11 @@ pub fn overlaps(a: Band, b: Band) -> Bool {
 pub spec fn overlap(a: Band, b: Band) -> Bool {
   2 * a.center - a.width < 2 * b.center + b.width
     and 2 * b.center - b.width < 2 * a.center + a.width
+}
+
+// A neighbor that has the same center counts as being below.
+pub spec fn side_of(neighbor: Band, band: Band) -> Side {
+  if neighbor.center <= band.center { :lower } else { :upper }
 }
 
 pub spec fn Occupancy.has(self, band: Band) -> Bool { @by_center.get(band.center) == band }
