@@ -3,43 +3,71 @@
 
 import ./channels { Hertz }
 import ./licenses { Side }
-import ./occupancy { Band, overlaps }
+import ./occupancy { Band, overlap, overlaps, side_of }
 
 // `centers` has each band's center, in order. `lower[i]` is the band that reaches highest of those
 // up to `i`, and `upper[i]` is the one that reaches lowest of those from `i` on. The centers are
 // kept apart since that makes a search of a large plan faster.
-pub type Marked { centers: List<Hertz>, lower: List<Band>, upper: List<Band> }
+pub type Marked {
+  centers: List<Hertz>,
+  lower: List<Band>,
+  upper: List<Band>,
+  bands: ProofOnly<List<Band>>,
+}
+  claim @centers.size == @bands.size and @lower.size == @bands.size and @upper.size == @bands.size
+  claim every i in 0..@bands.size { @centers[i] == @bands[i].center }
+  claim every i in 0..@bands.size {
+    every k in 0..i { @centers[k] <= @centers[i] }
+  }
+  claim every i in 0..@bands.size { leads(:lower, @bands, 0, i + 1, @lower[i]) }
+  claim every i in 0..@bands.size { leads(:upper, @bands, i, @bands.size, @upper[i]) }
 
 pub fn Marked.of(take bands: List<Band>) -> Marked {
+  claim every band: Band { result.has(band) == (old bands).has(band) }
+
   bands.sort_by_int(band => band.center)
   centers = bands.map(band => band.center)
-  lower = leaders(:lower, bands)
-  bands.reverse()
-  var upper = leaders(:upper, bands)
-  upper.reverse()
-  Marked { centers, lower, upper }
+  var lower = copy bands, upper = copy bands
+  for i in 1..bands.size {
+    invariant lower.size == bands.size
+    invariant every k in 0..min(i, bands.size) { leads(:lower, bands, 0, k + 1, lower[k]) }
+    invariant every k in i..bands.size { lower[k] == bands[k] }
+
+    if beats(:lower, lower[i - 1], bands[i]) { lower[i] = lower[i - 1] }
+  }
+
+  for i in reverse 1..bands.size {
+    invariant upper.size == bands.size
+    invariant every k in max(i - 1, 0)..bands.size { leads(:upper, bands, k, bands.size, upper[k]) }
+    invariant every k in 0..min(i - 1, bands.size) { upper[k] == bands[k] }
+
+    if beats(:upper, upper[i], bands[i - 1]) { upper[i - 1] = upper[i] }
+  }
+
+  Marked { centers, lower, upper, bands: proof_only(bands) }
 }
 
 // Of the bands on one side of `band` that overlap it, returns the one that reaches farthest in.
 // If that one doesn't overlap it, no other on its side does.
 pub fn Marked.clash(self, side: Side, band: Band) -> Band? {
+  claim if result is some(named) {
+    @has(named) and overlap(band, named) and side_of(named, band) == side
+  }
+
+  claim every other: Band {
+    if @has(other) and overlap(band, other) and side_of(other, band) == side {
+      result is some(named) and not beats(side, other, named)
+    }
+  }
+
   below = @centers.partition_point(center => center <= band.center)
   leader = try (if side is :lower { @lower.get(below - 1) } else { @upper.get(below) })
   if overlaps(band, leader) { leader } else { none }
 }
 
-// Returns, for each band, the one that beats all the others up to there.
-fn leaders(side: Side, take bands: List<Band>) -> List<Band> {
-  for i in 1..bands.size {
-    if not beats(side, bands[i], bands[i - 1]) { bands[i] = bands[i - 1] }
-  }
-
-  bands
-}
-
 // Whether `a` reaches farther than `b`. A tie goes to the earlier in the plan, and then to a
 // transmit half.
-fn beats(side: Side, a: Band, b: Band) -> Bool {
+pub fn beats(side: Side, a: Band, b: Band) -> Bool {
   if extent(side, a) != extent(side, b) { return extent(side, a) > extent(side, b) }
   if a.position != b.position { return a.position < b.position }
   a.half != :receive and b.half == :receive
@@ -49,4 +77,14 @@ fn beats(side: Side, a: Band, b: Band) -> Bool {
 fn extent(side: Side, band: Band) -> i128 {
   center = 2 * i128(band.center)
   if side is :lower { band.width + center } else { band.width - center }
+}
+
+pub spec fn Marked.has(self, band: Band) -> Bool { @bands.has(band) }
+
+// Whether `leader` is one of the bands from `start` up to `end`, and none of those beats it.
+spec fn leads(side: Side, bands: [Band], start: Int, end: Int, leader: Band) -> Bool {
+  require 0 <= start <= end <= bands.size
+
+  (any k in start..end { bands[k] == leader })
+    and every k in start..end { not beats(side, bands[k], leader) }
 }
