@@ -147,13 +147,34 @@ fn decide(blocks: [Block], raster: Raster, cleared: [Clearance], plan: [Channel]
     }
 
     prove every i in 0..plan.size {
-      if decided[i] is :accepted and rules.bandwidths_overlap(plan[i], channel) {
-        occupancy.overlap(band, channel_band(i, plan[i])) and not clashes.is_empty()
+      if plan[i].on_air { marked.has(channel_band(i, plan[i])) }
+    }
+
+    prove every i in 0..plan.size {
+      if rules.keeps_out(plan, decided, i, position) {
+        neighbors.keeps_out(marked, occupied, channel.on_air, band, channel_band(i, plan[i]))
+          and not clashes.is_empty()
       }
+    }
+
+    prove every other in clashes {
+      rules.is_in_the_way(plan, decided, position, Neighbor {
+        position: other.position,
+        name: plan[other.position].name,
+      })
     }
 
     prove clashes.is_empty() == rules.is_clear(plan, decided, position)
     faults.append(clashes.map(other => overlap_fault(other)))
+    prove every other in clashes { faults.has(overlap_fault(other)) }
+    prove every i in 0..plan.size {
+      if rules.keeps_out(plan, decided, i, position) {
+        any other in clashes {
+          (plan[other.position].center > channel.center) == (plan[i].center > channel.center)
+        }
+      }
+    }
+
     prove rules.has_neighbor_faults(plan, decided, position, faults)
     prove rules.is_in_order(plan, position, faults)
 
@@ -169,10 +190,23 @@ fn decide(blocks: [Block], raster: Raster, cleared: [Clearance], plan: [Channel]
 }
 
 fn marked_bands(plan: [Channel]) -> List<Band> {
+  claim every band: Band { result.has(band) == is_marked_band(plan, plan.size, band) }
+
   var bands = List<Band>()
   for position, channel in plan {
+    invariant every band: Band { bands.has(band) == is_marked_band(plan, position, band) }
+
     if channel.on_air { bands.push(channel_band(position, channel)) }
   }
 
   bands
+}
+
+// Whether a band is that of a marked channel, among the first `count` of the plan.
+spec fn is_marked_band(plan: [Channel], count: Int, band: Band) -> Bool {
+  require count <= plan.size
+
+  band.position < count
+    and plan[band.position].on_air
+    and band == channel_band(band.position, plan[band.position])
 }

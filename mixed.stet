@@ -98,8 +98,14 @@ pub fn decide(
 }
 
 fn marked_bands(plan: [Entry]) -> List<Band> {
+  claim every band: Band { result.has(band) == mixed_rules.is_in_use(plan, band) }
+
   var bands = List<Band>()
   for position, entry in plan {
+    invariant every band: Band {
+      bands.has(band) == (band.position < position and mixed_rules.is_in_use(plan, band))
+    }
+
     if not is_on_air(entry) { continue }
     match entry {
       :single(channel) => bands.push(channel_band(position, channel))
@@ -114,7 +120,7 @@ fn marked_bands(plan: [Entry]) -> List<Band> {
 }
 
 fn Progress.judge_single(self, terms: Terms, plan: [Entry], channel: Channel) -> EntryVerdict {
-  proved require @follows(plan)
+  proved require @follows(plan), terms.has_marks_of(plan)
   claim mixed_rules.is_right_for_single(
     terms.blocks, terms.raster, terms.cleared, plan, @decided, channel, result,
   )
@@ -124,7 +130,7 @@ fn Progress.judge_single(self, terms: Terms, plan: [Entry], channel: Channel) ->
 }
 
 fn Progress.judge_pair(self, terms: Terms, plan: [Entry], pair: Pair) -> EntryVerdict {
-  proved require @follows(plan)
+  proved require @follows(plan), terms.has_marks_of(plan)
   claim mixed_rules.is_right_for_pair(
     terms.blocks, terms.raster, terms.splits, terms.cleared, plan, @decided, pair, result,
   )
@@ -145,7 +151,7 @@ fn Progress.judge_pair(self, terms: Terms, plan: [Entry], pair: Pair) -> EntryVe
 
 // Returns the faults of the next entry's single channel, or of one of its halves.
 fn Progress.channel_faults(self, terms: Terms, plan: [Entry], channel: Channel) -> List<Fault> {
-  proved require @follows(plan)
+  proved require @follows(plan), terms.has_marks_of(plan)
   claim mixed_rules.are_its_faults(
     terms.blocks, terms.raster, terms.cleared, plan, @decided, channel, result,
   )
@@ -180,6 +186,10 @@ fn Progress.record(edit self, plan: [Entry], take verdict: EntryVerdict) {
   }
 
   @decided[@position] = verdict
+}
+
+spec fn Terms.has_marks_of(self, plan: [Entry]) -> Bool {
+  every band: Band { @marked.has(band) == mixed_rules.is_in_use(plan, band) }
 }
 
 // Whether the occupied bands are those of the accepted entries, and no others.

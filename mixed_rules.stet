@@ -118,9 +118,7 @@ pub spec fn passes(
   channel: Channel,
 ) -> Bool {
   rules.passes_alone(blocks, raster, rules.is_cleared(cleared, channel), channel)
-    and every band: Band {
-      not (is_taken(plan, ahead, band) and overlaps(band, channel))
-    }
+    and every band: Band { not keeps_out(plan, ahead, channel, band) }
 }
 
 // Whether the faults of a single channel or a half are all true, leave out no rule that it breaks,
@@ -155,7 +153,24 @@ pub spec fn is_taken(plan: [Entry], ahead: [EntryVerdict], band: Band) -> Bool {
     and band_at(plan, band.position, band.half) == band
 }
 
-// Whether a neighbor is accepted and overlaps a channel, with no other between them.
+// Whether a band is the necessary bandwidth of a marked channel, or of a marked pair's half. Its
+// verdict makes no difference.
+pub spec fn is_in_use(plan: [Entry], band: Band) -> Bool {
+  band_at(plan, band.position, band.half) == band and is_marked(plan[band.position])
+}
+
+// Whether a channel is a proposal, or half of one, that overlaps a band which is in use.
+spec fn is_on_top_of(plan: [Entry], channel: Channel, band: Band) -> Bool {
+  not channel.on_air and is_in_use(plan, band) and overlaps(band, channel)
+}
+
+pub spec fn keeps_out(plan: [Entry], ahead: [EntryVerdict], channel: Channel, band: Band) -> Bool {
+  is_on_top_of(plan, channel, band) or (is_taken(plan, ahead, band) and overlaps(band, channel))
+}
+
+// Whether a neighbor keeps a channel out, and is the one to name on its side. If the channel is on
+// top of any marked bands there, it's the one of those that comes first. Otherwise no other that's
+// accepted is between them.
 pub spec fn is_in_the_way(
   plan: [Entry],
   ahead: [EntryVerdict],
@@ -163,21 +178,36 @@ pub spec fn is_in_the_way(
   neighbor: Neighbor,
 ) -> Bool {
   named = band_at(plan, neighbor.position, neighbor.half) else return false
-  is_taken(plan, ahead, named)
-    and overlaps(named, channel)
-    and match plan[neighbor.position] {
-      :single(single) => single.name == neighbor.name
-      :pair(pair) => pair.name == neighbor.name
-    }
-    and every other: Band {
+  keeps_out(plan, ahead, channel, named)
+    and named.name == neighbor.name
+    and (every other: Band {
+      if is_on_top_of(plan, channel, other)
+          and (other.center > channel.center) == (named.center > channel.center) {
+        is_in_use(plan, named) and not comes_first(other, named, channel)
+      }
+    })
+    and (is_on_top_of(plan, channel, named) or every other: Band {
       if is_taken(plan, ahead, other) {
         not (named.center < other.center <= channel.center
           or channel.center < other.center < named.center)
       }
-    }
+    })
 }
 
-// Whether a neighbor is named on each side where something that's accepted overlaps a channel.
+// Of two marked bands on one side of a proposal, whether to name `a` rather than `b`.
+spec fn comes_first(a: Band, b: Band, proposal: Channel) -> Bool {
+  lead = if a.center > proposal.center {
+    (2 * b.center - b.width) - (2 * a.center - a.width)
+  } else {
+    (2 * a.center + a.width) - (2 * b.center + b.width)
+  }
+
+  if lead != 0 { return lead > 0 }
+  a.position < b.position
+    or (a.position == b.position and a.half == :transmit and b.half == :receive)
+}
+
+// Whether a neighbor is named on each side where something keeps a channel out.
 pub spec fn has_neighbor_faults(
   plan: [Entry],
   ahead: [EntryVerdict],
@@ -185,7 +215,7 @@ pub spec fn has_neighbor_faults(
   faults: [Fault],
 ) -> Bool {
   every band: Band {
-    if is_taken(plan, ahead, band) and overlaps(band, channel) {
+    if keeps_out(plan, ahead, channel, band) {
       any fault in faults {
         fault is :overlaps(neighbor)
           and is_above(plan, neighbor, channel) == (band.center > channel.center)
@@ -230,7 +260,13 @@ pub spec fn band_at(plan: [Entry], position: Size, half: Direction?) -> Band? {
 }
 
 pub spec fn channel_of(pair: Pair, half: Half) -> Channel {
-  Channel { name: pair.name, center: half.center, bandwidth: half.bandwidth, mask: half.mask }
+  Channel {
+    name: pair.name,
+    center: half.center,
+    bandwidth: half.bandwidth,
+    mask: half.mask,
+    on_air: pair.on_air,
+  }
 }
 
 spec fn overlaps(band: Band, channel: Channel) -> Bool {

@@ -30,7 +30,7 @@ fn clash(marked: Marked, occupied: Occupancy, on_air: Bool, side: Side, band: Ba
   marked.clash(side, band) else occupied.clash(side, band)
 }
 
-spec fn keeps_out(
+pub spec fn keeps_out(
   marked: Marked,
   occupied: Occupancy,
   on_air: Bool,

@@ -236,10 +236,9 @@ pub proof fn no_pair_jams_itself_or_has_a_bad_split(
   }
 }
 
-// An entry that would be accepted alone can only lose its place to one that's accepted, so a
-// rejected pair's good half keeps nobody out. That one is earlier, or else is on the air while the
-// loser isn't.
-pub proof fn only_an_accepted_entry_keeps_another_out(
+// An entry that would be accepted alone can only lose its place to an earlier one that's accepted,
+// or to one that's on the air while it isn't. So a rejected proposal's good half keeps nobody out.
+pub proof fn no_rejected_proposal_keeps_another_out(
   blocks: [Block],
   raster: Raster,
   splits: [Width],
@@ -254,9 +253,9 @@ pub proof fn only_an_accepted_entry_keeps_another_out(
 
   claim if alone[0] is :accepted and verdicts[j] is not :accepted {
     any i in 0..plan.size {
-      verdicts[i] is :accepted
-        and compete(plan[i], plan[j])
-        and (i < j or (is_working(plan[i]) and not is_working(plan[j])))
+      compete(plan[i], plan[j])
+        and ((i < j and verdicts[i] is :accepted)
+          or (is_working(plan[i]) and not is_working(plan[j])))
     }
   }
 }
@@ -334,6 +333,10 @@ pub proof fn no_proposal_is_accepted_on_a_working_entry(
   require j < plan.size, not is_working(plan[j]), needs(part(plan[j], second), half_hertz)
 
   claim grandfathered.validate_entries(blocks, raster, splits, plan, cleared)[j] is not :accepted
+
+  // The working entry's band is one that the proposal has to stay clear of.
+  spec half: Direction? = if plan[i] is :pair(_) { some(first) } else { none }
+  prove mixed_rules.band_at(plan, i, half) is some(band) and mixed_rules.is_in_use(plan, band)
 }
 
 // A proposal that overlaps a working channel is told of one on that side, so withdrawing other
@@ -382,6 +385,30 @@ pub proof fn no_rejection_hides_a_working_entry(
         part(plan[i], first),
         part(plan[j], second),
       )
+  }
+
+  // The working entry's band is one that the proposal has to stay clear of.
+  spec half: Direction? = if plan[i] is :pair(_) { some(first) } else { none }
+  prove mixed_rules.band_at(plan, i, half) is some(band) and mixed_rules.is_in_use(plan, band)
+
+  spec verdicts = grandfathered.validate_entries(blocks, raster, splits, plan, cleared)
+  spec ahead = mixed_rules.ahead_of(plan, verdicts, j)
+  spec proposal = part(plan[j], second)
+  spec faults = faults_of(verdict, second)
+  prove mixed_rules.band_at(plan, i, half) is some(band)
+    and mixed_rules.keeps_out(plan, ahead, proposal, band)
+  prove verdict is not :accepted
+  prove mixed_rules.has_neighbor_faults(plan, ahead, proposal, faults)
+  prove every fault in faults {
+    if fault is :overlaps(named) { mixed_rules.is_in_the_way(plan, ahead, proposal, named) }
+  }
+
+  prove every fault in faults {
+    if fault is :overlaps(named) {
+      mixed_rules.band_at(plan, named.position, named.half) is some(band)
+        and band.center == part(plan[named.position], named.half else :transmit).center
+        and meet(part(plan[named.position], named.half else :transmit), proposal)
+    }
   }
 }
 

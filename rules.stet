@@ -86,14 +86,29 @@ spec fn is_ahead(plan: [Channel], decided: [Verdict], other: Int, position: Int)
   decided[other] is :accepted and outranks(plan, other, position)
 }
 
-// Whether no channel that's ahead of the one at `position` overlaps it.
+// Whether the channel at `position` is a proposal that overlaps the one at `other`, and that one is
+// on the air. Its verdict makes no difference.
+spec fn is_on_top_of(plan: [Channel], other: Int, position: Int) -> Bool {
+  require 0 <= other < plan.size, 0 <= position < plan.size
+
+  plan[other].on_air
+    and not plan[position].on_air
+    and bandwidths_overlap(plan[other], plan[position])
+}
+
+pub spec fn keeps_out(plan: [Channel], decided: [Verdict], other: Int, position: Int) -> Bool {
+  require 0 <= other < plan.size, 0 <= position < plan.size, decided.size == plan.size
+
+  is_on_top_of(plan, other, position)
+    or (is_ahead(plan, decided, other, position)
+      and bandwidths_overlap(plan[other], plan[position]))
+}
+
+// Whether no channel keeps out the one at `position`.
 pub spec fn is_clear(plan: [Channel], decided: [Verdict], position: Int) -> Bool {
   require 0 <= position < plan.size, decided.size == plan.size
 
-  every other in 0..plan.size {
-    not (is_ahead(plan, decided, other, position)
-      and bandwidths_overlap(plan[other], plan[position]))
-  }
+  every other in 0..plan.size { not keeps_out(plan, decided, other, position) }
 }
 
 // Whether a fault is true of a channel, leaving aside its neighbors.
@@ -210,8 +225,7 @@ pub spec fn is_to_blame(blocks: [Block], channel: Channel, block: Block) -> Bool
   }
 }
 
-// Whether a neighbor is named on each side where a channel that's ahead of the one at `position`
-// overlaps it.
+// Whether a neighbor is named on each side where a channel keeps out the one at `position`.
 pub spec fn has_neighbor_faults(
   plan: [Channel],
   decided: [Verdict],
@@ -221,8 +235,7 @@ pub spec fn has_neighbor_faults(
   require 0 <= position < plan.size, decided.size == plan.size
 
   every other in 0..plan.size {
-    if is_ahead(plan, decided, other, position)
-        and bandwidths_overlap(plan[other], plan[position]) {
+    if keeps_out(plan, decided, other, position) {
       any fault in faults {
         fault is :overlaps(neighbor)
           and neighbor.position < plan.size
@@ -233,8 +246,9 @@ pub spec fn has_neighbor_faults(
   }
 }
 
-// Whether a neighbor is ahead of the channel at `position` and overlaps it, with no other that's
-// ahead between them.
+// Whether a neighbor keeps out the channel at `position`, and is the one to name on its side. If
+// that's a proposal on top of any marked channels there, it's the one of those that comes first.
+// Otherwise no other channel that's ahead is between them.
 pub spec fn is_in_the_way(
   plan: [Channel],
   decided: [Verdict],
@@ -243,14 +257,33 @@ pub spec fn is_in_the_way(
 ) -> Bool {
   require 0 <= position < plan.size, decided.size == plan.size
 
-  neighbor.position < plan.size
-    and is_ahead(plan, decided, neighbor.position, position)
-    and plan[neighbor.position].name == neighbor.name
-    and bandwidths_overlap(plan[neighbor.position], plan[position])
-    and every other in 0..plan.size {
+  named = neighbor.position
+  named < plan.size
+    and keeps_out(plan, decided, named, position)
+    and plan[named].name == neighbor.name
+    and (every other in 0..plan.size {
+      if is_on_top_of(plan, other, position)
+          and is_above(plan[other], plan[position]) == is_above(plan[named], plan[position]) {
+        plan[named].on_air and not comes_first(plan, other, named, plan[position])
+      }
+    })
+    and (is_on_top_of(plan, named, position) or every other in 0..plan.size {
       not (is_ahead(plan, decided, other, position)
-        and is_between(plan[other], plan[neighbor.position], plan[position]))
-    }
+        and is_between(plan[other], plan[named], plan[position]))
+    })
+}
+
+// Of two marked channels on one side of a proposal, whether to name the one at `a` rather than `b`.
+spec fn comes_first(plan: [Channel], a: Int, b: Int, proposal: Channel) -> Bool {
+  require 0 <= a < plan.size, 0 <= b < plan.size
+
+  lead = if is_above(plan[a], proposal) {
+    (2 * plan[b].center - plan[b].bandwidth) - (2 * plan[a].center - plan[a].bandwidth)
+  } else {
+    (2 * plan[a].center + plan[a].bandwidth) - (2 * plan[b].center + plan[b].bandwidth)
+  }
+
+  lead > 0 or (lead == 0 and a < b)
 }
 
 // Whether the faults of the channel at `position` are in order, with none given twice.
