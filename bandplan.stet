@@ -184,29 +184,27 @@ fn decide(blocks: [Block], raster: Raster, cleared: [Clearance], plan: [Channel]
     } else {
       decided[position] = :rejected(faults)
     }
+
+    // This verdict makes no difference to who keeps out the channels that were judged earlier.
+    prove every i in order[..turn + 1] { not rules.outranks(plan, position, i) }
+    prove rules.is_explained(blocks, raster, cleared, plan, decided, position)
   }
 
   decided
 }
 
 fn marked_bands(plan: [Channel]) -> List<Band> {
-  claim every band: Band { result.has(band) == is_marked_band(plan, plan.size, band) }
+  claim every band: Band {
+    result.has(band)
+      == (band.position < plan.size
+        and plan[band.position].on_air
+        and band == channel_band(band.position, plan[band.position]))
+  }
 
   var bands = List<Band>()
   for position, channel in plan {
-    invariant every band: Band { bands.has(band) == is_marked_band(plan, position, band) }
-
     if channel.on_air { bands.push(channel_band(position, channel)) }
   }
 
   bands
-}
-
-// Whether a band is that of a marked channel, among the first `count` of the plan.
-spec fn is_marked_band(plan: [Channel], count: Int, band: Band) -> Bool {
-  require count <= plan.size
-
-  band.position < count
-    and plan[band.position].on_air
-    and band == channel_band(band.position, plan[band.position])
 }

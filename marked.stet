@@ -29,7 +29,7 @@ pub fn Marked.of(take bands: List<Band>) -> Marked {
   centers = bands.map(band => band.center)
   var lower = copy bands, upper = copy bands
   for i in 1..bands.size {
-    invariant lower.size == bands.size
+    // This is the type's claim, for the part that's done. The next loop has its mirror image.
     invariant every k in 0..min(i, bands.size) { leads(:lower, bands, 0, k + 1, lower[k]) }
     invariant every k in i..bands.size { lower[k] == bands[k] }
 
@@ -37,7 +37,6 @@ pub fn Marked.of(take bands: List<Band>) -> Marked {
   }
 
   for i in reverse 1..bands.size {
-    invariant upper.size == bands.size
     invariant every k in max(i - 1, 0)..bands.size { leads(:upper, bands, k, bands.size, upper[k]) }
     invariant every k in 0..min(i - 1, bands.size) { upper[k] == bands[k] }
 

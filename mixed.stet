@@ -102,10 +102,6 @@ fn marked_bands(plan: [Entry]) -> List<Band> {
 
   var bands = List<Band>()
   for position, entry in plan {
-    invariant every band: Band {
-      bands.has(band) == (band.position < position and mixed_rules.is_in_use(plan, band))
-    }
-
     if not is_on_air(entry) { continue }
     match entry {
       :single(channel) => bands.push(channel_band(position, channel))

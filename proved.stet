@@ -374,41 +374,31 @@ pub proof fn no_rejection_hides_a_working_entry(
   require i < plan.size, is_working(plan[i]), j < plan.size, not is_working(plan[j])
   require meet(part(plan[i], first), part(plan[j], second))
 
-  spec verdict = grandfathered.validate_entries(blocks, raster, splits, plan, cleared)[j]
+  spec verdicts = grandfathered.validate_entries(blocks, raster, splits, plan, cleared)
+  spec faults = faults_of(verdicts[j], second)
+  spec proposal = part(plan[j], second)
 
-  claim any fault in faults_of(verdict, second) {
+  claim any fault in faults {
     fault is :overlaps(named)
       and named.position < plan.size
       and is_working(plan[named.position])
       and stands_for(
         part(plan[named.position], named.half else :transmit),
         part(plan[i], first),
-        part(plan[j], second),
+        proposal,
       )
   }
 
-  // The working entry's band is one that the proposal has to stay clear of.
+  // The working entry's band keeps the proposal out, so the right neighbor is named on that side.
   spec half: Direction? = if plan[i] is :pair(_) { some(first) } else { none }
-  prove mixed_rules.band_at(plan, i, half) is some(band) and mixed_rules.is_in_use(plan, band)
-
-  spec verdicts = grandfathered.validate_entries(blocks, raster, splits, plan, cleared)
   spec ahead = mixed_rules.ahead_of(plan, verdicts, j)
-  spec proposal = part(plan[j], second)
-  spec faults = faults_of(verdict, second)
   prove mixed_rules.band_at(plan, i, half) is some(band)
+    and mixed_rules.is_in_use(plan, band)
     and mixed_rules.keeps_out(plan, ahead, proposal, band)
-  prove verdict is not :accepted
+
   prove mixed_rules.has_neighbor_faults(plan, ahead, proposal, faults)
   prove every fault in faults {
     if fault is :overlaps(named) { mixed_rules.is_in_the_way(plan, ahead, proposal, named) }
-  }
-
-  prove every fault in faults {
-    if fault is :overlaps(named) {
-      mixed_rules.band_at(plan, named.position, named.half) is some(band)
-        and band.center == part(plan[named.position], named.half else :transmit).center
-        and meet(part(plan[named.position], named.half else :transmit), proposal)
-    }
   }
 }
 
