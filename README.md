@@ -49,7 +49,8 @@ A channel is accepted if it meets all of these rules:
   Where blocks overlap, the mask may cross one's edge if another holds all of it.
 - **Neighbors.** Its necessary bandwidth overlaps no accepted channel that has priority over it. A
   channel that's marked `on_air: true` has priority over one that isn't, and otherwise the earlier in
-  the list has. Bandwidths may touch, and masks may overlap.
+  the list has. One that isn't marked also mustn't overlap a marked one that's rejected. Bandwidths may
+  touch, and masks may overlap.
 
 The types rule out a negative frequency or reach, a bandwidth, a spacing or a split that isn't
 positive, and a block whose `low` isn't below its `high`. That's checked as your program builds the
@@ -98,7 +99,8 @@ accepted
 ```
 A pair is accepted if each half meets the four rules above, the distance between its centers is exactly
 one of the splits, and its halves' necessary bandwidths don't overlap each other. Otherwise the whole
-pair is rejected, and neither half keeps anything out. Either half may be the higher.
+pair is rejected, and neither half keeps anything out, unless the pair is on the air. Either half may
+be the higher.
 
 A verdict here is `:accepted`, `:rejected(:single(faults))` or `:rejected(:pair(faults))`. A pair's
 faults have the fields `transmit`, `receive`, `bad_split` and `halves_overlap`. A `Neighbor` has its
@@ -123,8 +125,16 @@ Verdicts still come in the order of your list, and a neighbor's `position` is it
 mark works in every call, needs no grant, and isn't stopped by the ban below.
 
 It excuses nothing. A marked entry is still rejected if it breaks a rule of its own, or overlaps an
-earlier marked entry that's accepted. It then keeps nobody out, so **a proposal can be accepted where a
-rejected entry is still on the air.** An old channel that's off the raster needs a clearance too.
+earlier marked entry that's accepted. An old channel that's off the raster needs a clearance too. But a
+marked entry transmits whatever its verdict, so **it keeps proposals out even if it's rejected,** with
+both halves if it's a pair. A rejected one never keeps out another marked entry.
+
+A rejected proposal, or each half of one, is told of at most one neighbor on each side. One with the
+same center counts as below.
+- If marked entries overlap it there, it's told of the one whose bandwidth ends highest on the lower
+  side, or begins lowest on the upper side. A tie goes to the earlier in the list, and then to a
+  transmit half.
+- Otherwise it's told of the nearest earlier accepted proposal that overlaps it.
 
 ## Grandfathered channels
 To admit old channels that are off the raster, list each by its name and center. They're excused from
@@ -162,11 +172,13 @@ What's accepted:
 - An accepted channel's whole mask and necessary bandwidth are inside one licensed block.
   `Mask.symmetric` puts every step that you give it on both sides, however faint it is.
 - No two accepted channels' necessary bandwidths overlap, even by half a hertz.
+- No accepted proposal's necessary bandwidth overlaps that of any entry that's on the air, whether that
+  entry is accepted or rejected.
 - An accepted channel is exactly on the raster of a block that holds its whole mask, unless you listed
   its name and center as cleared. `bandplan.validate` and `bandplan.validate_entries` excuse nobody.
 - An accepted pair's centers are exactly an allowed split apart, even if both are cleared.
 - Every entry gets one verdict, and it's accepted if it meets the rules under "Using it" and "Pairs".
-  So only an accepted entry can keep another out, and never one half of a rejected pair.
+  So a rejected proposal never keeps another entry out, even with a half that has no fault.
 - No proposal gets an entry that's on the air rejected. That entry is only rejected for a fault of its
   own, or for overlapping an earlier, accepted entry that's on the air too.
 
@@ -182,16 +194,18 @@ What a rejection says:
   a tie goes to the block that's listed first.
 - An offset is measured on the raster of the first block that holds the whole mask, or else on that of
   the block that's blamed. If there are no blocks, it's measured on the plan's.
-- It names at most one neighbor below the channel and one above. Each is the nearest accepted channel
-  that overlaps it and has priority over it, and a side that has one is never left out. Others may
-  overlap it too, even ones that are on the air.
+- It names at most one neighbor below the channel and one above, and never leaves out a side where
+  something keeps the channel out.
+- On a side where a proposal overlaps entries that are on the air, it names one of those, chosen as
+  "Entries that are on the air" says. In every other case it names the nearest accepted channel that
+  overlaps it and has priority over it. Others may overlap it too.
 
 Validation also ends, and its arithmetic never overflows. The compiler checks that the code which
 applies clearances is only reached through the four calls on this page.
 
 ### Where the proofs stop
-- They only protect accepted entries. A proposal can be accepted on top of an entry that's rejected,
-  even if that entry is still on the air.
+- They go by your marks, so a working repeater that isn't marked is only a proposal. And a marked entry
+  can be accepted on top of another marked entry that's rejected.
 - They begin at the blocks, rasters, splits, steps and entries that you pass, and end at the verdicts.
   Reading your files comes before that, and the wording of a verdict comes after. So a ban doesn't
   stop a program from passing a finer raster than the real one, for the plan or for a block.
@@ -211,6 +225,8 @@ The ranges of frequencies and widths, and that a block's `low` is below its `hig
 - That a ban stops a program's build, and that no other public function takes clearances.
 - That a program which has the ban, and no grant, can use the mark.
 - That a package which is built on this one can be added to a program, and isn't called unproved.
-- Speed. In 1,000 blocks, about 200,000 channels took 0.5 seconds and 65 MB, and 150,000 pairs took 0.7
-  seconds and 90 MB. The tests check how many are accepted, and the time and memory were measured by
-  hand. Time grows with channels times blocks.
+- Speed. In 1,000 blocks, about 200,000 channels took 0.4 seconds and 75 MB, and 150,000 pairs took 0.6
+  seconds and 100 MB. In one block, 100,000 proposals among 100,000 marked channels that all overlap
+  took 0.1 seconds. The tests check how many are accepted in the first two plans, and the last one's
+  rejections and that it takes under 10 seconds. The figures here were measured by hand.
+  Time grows with channels times blocks.

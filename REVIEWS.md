@@ -1,4 +1,5 @@
 # Reviews
+The owner has decided all eight cases below. Cases 1, 4, 6, 7 and 8 were mended, and 2, 3 and 5 stay as built.
 
 ## 2027-01-07, at 0660e9e (entries that are on the air)
 **No bug was found.**
