@@ -124,6 +124,9 @@ Ridge: accepted
 Verdicts still come in the order of your list, and a neighbor's `position` is its position there. The
 mark works in every call, needs no grant, and isn't stopped by the ban below.
 
+End any pattern for a `Channel` or a `Pair` with `..`, as in `Pair { name, transmit, receive, .. }`,
+since one that just lists the fields stops building when a field is added, as `on_air` was.
+
 It excuses nothing. A marked entry is still rejected if it breaks a rule of its own, or overlaps an
 earlier marked entry that's accepted. An old channel that's off the raster needs a clearance too. But a
 marked entry transmits whatever its verdict, so **it keeps proposals out even if it's rejected,** with

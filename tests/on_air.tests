@@ -1,5 +1,5 @@
 import bandplan {
-  Channel, Clearance, Entry, EntryVerdict, Neighbor, Verdict, validate, validate_entries,
+  Channel, Clearance, Entry, EntryVerdict, Neighbor, Pair, Verdict, validate, validate_entries,
   validate_grandfathered,
 }
 import grandfathered
@@ -123,4 +123,11 @@ test "a marked pair that loses to an earlier marked entry keeps out a proposal t
     "accepted",
     "rejected: receive half: {overlap} Link",
   ]
+}
+
+test "a pattern that lists the older fields still builds if it ends with `..`" {
+  Channel { name, center, bandwidth, mask: _, .. } = ridge
+  expect (name, center, bandwidth) == ("Ridge", 442_025_000, 11_250)
+  expect pair("Hill", 442_050_000, 447_050_000) is :pair(Pair { name: _, transmit, receive, .. })
+    and receive.center - transmit.center == 5_000_000
 }
