@@ -1,8 +1,6 @@
 import bandplan { Channel, Clearance, Entry, Neighbor, Verdict, validate, validate_grandfathered }
-import grandfathered
-import ./samples {
-  channel, duplex_blocks, duplex_raster, east, hundreds, lower, pair, single, upper, west,
-}
+import ./printed { printed_entries }
+import ./samples { channel, east, hundreds, lower, pair, single, upper, west }
 
 // Validates a plan in which one channel has been cleared.
 fn admitting(legacy: Channel, plan: [Channel]) -> List<Verdict> {
@@ -48,9 +46,7 @@ test "an admitted channel is a neighbor like any other" {
 // Prints the verdict on a plan's last entry, when Old Mill has been cleared at each of `centers`.
 fn with_old_mill_cleared(centers: [Int], plan: [Entry]) -> Text {
   cleared = centers.map(center => Clearance { name: "Old Mill", center })
-  verdicts =
-    grandfathered.validate_entries(duplex_blocks, duplex_raster, [5_000_000], plan, cleared)
-  "{verdicts[plan.size - 1]}"
+  printed_entries(plan, cleared)[plan.size - 1]
 }
 
 test "each half needs a clearance of its own" {

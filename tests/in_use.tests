@@ -1,34 +1,9 @@
 // A marked entry transmits whatever its verdict, so no proposal is accepted on top of one.
 
-import bandplan {
-  Channel, Clearance, Entry, Neighbor, validate, validate_entries, validate_grandfathered,
-}
-import grandfathered
+import bandplan { Channel, Clearance, Entry, Neighbor, validate }
+import ./printed { overlap, printed, printed_entries }
 import ./samples { channel, duplex_blocks, duplex_raster, named, pair, single }
 
-fn printed_entries(plan: [Entry], cleared: [Clearance] = []) -> List<Text> {
-  verdicts =
-    grandfathered.validate_entries(duplex_blocks, duplex_raster, [5_000_000], plan, cleared)
-  if cleared.is_empty() {
-    expect validate_entries(duplex_blocks, duplex_raster, [5_000_000], plan) == verdicts
-  }
-
-  verdicts.map(verdict => "{verdict}")
-}
-
-// Every call that can take the plan has to say the same.
-fn printed(plan: [Channel], cleared: [Clearance] = []) -> List<Text> {
-  verdicts = validate_grandfathered(duplex_blocks, duplex_raster, plan, cleared)
-  if cleared.is_empty() {
-    expect validate(duplex_blocks, duplex_raster, plan) == verdicts
-  }
-
-  texts = verdicts.map(verdict => "{verdict}")
-  expect printed_entries(plan.map(each => Entry.single(each)), cleared) == texts
-  texts
-}
-
-const overlap = "its necessary bandwidth overlaps that of"
 const off_raster = "rejected: its center is 5,000 Hz above a raster point"
 const new = named("New", 442_050_000)
 const mill = named("Mill", 442_055_000, on_air: true)

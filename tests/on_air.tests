@@ -1,22 +1,14 @@
-import bandplan {
-  Channel, Clearance, Entry, EntryVerdict, Neighbor, Pair, Verdict, validate, validate_entries,
-  validate_grandfathered,
-}
-import grandfathered
+import bandplan { Channel, Clearance, Entry, Neighbor, Pair, validate, validate_entries }
+import ./printed { overlap, printed, printed_entries }
 import ./samples { duplex_blocks, duplex_raster, named, pair, single }
 
-fn verdicts(plan: [Channel]) -> List<Verdict> { validate(duplex_blocks, duplex_raster, plan) }
-
-fn printed(plan: [Channel]) -> List<Text> { verdicts(plan).map(verdict => "{verdict}") }
-
-const overlap = "its necessary bandwidth overlaps that of"
 const ridge = named("Ridge", 442_025_000, on_air: true)
 const wide = named("Wide", 442_037_500, bandwidth: 16_000)
 
 test "a channel that's on the air keeps its place from a proposal that's listed first" {
   new = named("New", 442_025_000)
   expect printed([new, ridge]) == ["rejected: {overlap} Ridge", "accepted"]
-  expect verdicts([new, ridge])[0]
+  expect validate(duplex_blocks, duplex_raster, [new, ridge])[0]
     == :rejected([:overlaps(Neighbor { position: 1, name: "Ridge" })])
   expect printed([new, Channel { ..ridge, on_air: false }])
     == ["accepted", "rejected: {overlap} New"]
@@ -51,19 +43,13 @@ test "of two channels that are on the air the earlier wins, and no proposal is b
 test "a clearance isn't a mark" {
   plan = [named("Mill", 442_055_000), named("Ridge", 442_050_000, on_air: true)]
   cleared = [Clearance { name: "Mill", center: 442_055_000 }]
-  expect validate_grandfathered(duplex_blocks, duplex_raster, plan, cleared).map(each => "{each}")
-    == ["rejected: {overlap} Ridge", "accepted"]
+  expect printed(plan, cleared) == ["rejected: {overlap} Ridge", "accepted"]
 }
 
 test "a mark isn't a clearance" {
-  expect verdicts([named("Mill", 442_055_000, on_air: true)]) == [:rejected([:off_raster(5_000)])]
+  expect validate(duplex_blocks, duplex_raster, [named("Mill", 442_055_000, on_air: true)])
+    == [:rejected([:off_raster(5_000)])]
 }
-
-fn entry_verdicts(plan: [Entry]) -> List<EntryVerdict> {
-  validate_entries(duplex_blocks, duplex_raster, [5_000_000], plan)
-}
-
-fn printed_entries(plan: [Entry]) -> List<Text> { entry_verdicts(plan).map(verdict => "{verdict}") }
 
 test "a proposed pair that loses one half to a later entry keeps nobody out with the other" {
   plan = [
@@ -88,7 +74,7 @@ test "a proposal is told of later pairs by their positions in the list, the lowe
     "accepted",
   ]
 
-  expect entry_verdicts(plan)[0] == :rejected(:single([
+  expect validate_entries(duplex_blocks, duplex_raster, [5_000_000], plan)[0] == :rejected(:single([
     :overlaps(Neighbor { position: 2, name: "Ridge", half: :transmit }),
     :overlaps(Neighbor { position: 1, name: "Harbor", half: :transmit }),
   ]))
@@ -97,10 +83,7 @@ test "a proposal is told of later pairs by their positions in the list, the lowe
 test "a pair that's cleared and on the air keeps its place" {
   plan = [single("New", 442_050_000), pair("Mill", 442_055_000, 447_055_000, on_air: true)]
   cleared = [442_055_000, 447_055_000].map(center => Clearance { name: "Mill", center })
-  admitting =
-    grandfathered.validate_entries(duplex_blocks, duplex_raster, [5_000_000], plan, cleared)
-  expect admitting.map(verdict => "{verdict}")
-    == ["rejected: {overlap} Mill's transmit half", "accepted"]
+  expect printed_entries(plan, cleared) == ["rejected: {overlap} Mill's transmit half", "accepted"]
 }
 
 test "a mark excuses no split, and a marked pair that's rejected for one keeps a proposal out" {

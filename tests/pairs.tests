@@ -1,29 +1,26 @@
 import bandplan {
   Block, Entry, EntryVerdict, Neighbor, Pair, PairFaults, Raster, Width, validate_entries,
 }
+import ./printed { printed_entries }
 import ./samples { duplex_blocks, duplex_raster, every_hertz, half, pair, single, upper }
 
 fn verdicts(plan: [Entry], splits: [Width] = [5_000_000]) -> List<EntryVerdict> {
   validate_entries(duplex_blocks, duplex_raster, splits, plan)
 }
 
-fn printed(plan: [Entry], splits: [Width] = [5_000_000]) -> List<Text> {
-  verdicts(plan, splits).map(verdict => "{verdict}")
-}
-
 const ridge = pair("Ridge", 442_025_000, 447_025_000)
 
 test "either half may be the higher, if the split is allowed" {
   plan = [ridge, pair("Quarry", 447_050_000, 442_050_000)]
-  expect printed(plan) == ["accepted", "accepted"]
+  expect printed_entries(plan) == ["accepted", "accepted"]
 
   refusal = "rejected: its split of 5,000,000 Hz isn't allowed"
-  expect printed(plan, []) == [refusal, refusal]
-  expect printed(plan, [4_999_999, 5_000_001]) == [refusal, refusal]
+  expect printed_entries(plan, splits: []) == [refusal, refusal]
+  expect printed_entries(plan, splits: [4_999_999, 5_000_001]) == [refusal, refusal]
 }
 
 test "a rejected pair's good half keeps nobody out" {
-  expect printed([single("Link", 447_025_000), ridge, single("Talk", 442_025_000)]) == [
+  expect printed_entries([single("Link", 447_025_000), ridge, single("Talk", 442_025_000)]) == [
     "accepted",
     "rejected: receive half: its necessary bandwidth overlaps that of Link",
     "accepted",
@@ -37,7 +34,7 @@ test "a pair that's rejected only for its split keeps nobody out" {
 
 test "each half of an accepted pair is a neighbor" {
   wide = pair("Wide", 442_037_500, 447_037_500, bandwidth: 16_000)
-  expect printed([ridge, wide, single("Late", 447_025_000)]) == [
+  expect printed_entries([ridge, wide, single("Late", 447_025_000)]) == [
     "accepted",
     "rejected: transmit half: its necessary bandwidth overlaps that of Ridge's transmit half; "
       + "receive half: its necessary bandwidth overlaps that of Ridge's receive half",
@@ -46,7 +43,7 @@ test "each half of an accepted pair is a neighbor" {
 }
 
 test "a rejection gives the transmit half's faults, then the receive half's, then the pair's" {
-  expect printed([pair("Harbor", 442_090_000, 447_055_000)]) == [
+  expect printed_entries([pair("Harbor", 442_090_000, 447_055_000)]) == [
     [
       "rejected: transmit half: its center is 2,500 Hz above a raster point",
       "transmit half: its mask goes 5,000 Hz past the upper edge of block Out (442,100,000 Hz)",
@@ -55,7 +52,7 @@ test "a rejection gives the transmit half's faults, then the receive half's, the
     ].join("; "),
   ]
 
-  expect printed([pair("Simplex", 442_025_000, 442_025_000)])
+  expect printed_entries([pair("Simplex", 442_025_000, 442_025_000)])
     == ["rejected: its split of 0 Hz isn't allowed; its halves overlap each other"]
 }
 
@@ -67,9 +64,11 @@ test "halves may touch, but not overlap by half a hertz" {
     receive: half(442_037_500, 12_500),
   }
 
-  expect printed([:pair(tight)], splits) == ["accepted"]
-  expect printed([:pair(Pair { ..tight, receive: half(442_037_500, 12_501) })], splits)
-    == ["rejected: its halves overlap each other"]
+  expect printed_entries([:pair(tight)], splits: splits) == ["accepted"]
+  expect printed_entries(
+    [:pair(Pair { ..tight, receive: half(442_037_500, 12_501) })],
+    splits: splits,
+  ) == ["rejected: its halves overlap each other"]
 }
 
 test "a program can tell which half has a fault, and which entry and half a neighbor is" {
