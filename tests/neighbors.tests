@@ -34,7 +34,7 @@ test "a neighbor with the same center counts as the one below" {
   expect verdicts(plan)[3] == :rejected([overlaps(2, 1500), overlaps(0, 1520)])
 }
 
-test "a rejected channel keeps nobody out" {
+test "a rejected proposal keeps nobody out" {
   expect verdicts([channel(1955), channel(1950)])
     == [:rejected([:crosses_edge(upper(west), 5)]), :accepted]
 

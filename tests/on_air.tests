@@ -1,16 +1,27 @@
-import bandplan { Channel, Clearance, Entry, Neighbor, Pair, validate, validate_entries }
+// Entries that are on the air: who keeps whom out, and which neighbor is named.
+
+import bandplan { Channel, Clearance, Entry, Neighbor, validate, validate_entries }
 import ./printed { overlap, printed, printed_entries }
-import ./samples { duplex_blocks, duplex_raster, named, pair, single }
+import ./samples { channel, duplex_blocks, duplex_raster, named, pair, single }
+
+const off_raster = "rejected: its center is 5,000 Hz above a raster point"
 
 const ridge = named("Ridge", 442_025_000, on_air: true)
+const mill = named("Mill", 442_055_000, on_air: true)
+
+const new = named("New", 442_050_000)
+const near = named("Near", 442_037_500)
 const wide = named("Wide", 442_037_500, bandwidth: 16_000)
+const sprawling = Channel { ..channel(442_050_000, 45_000, 22_500), name: "Wide" }
+
+// Who has priority.
 
 test "a channel that's on the air keeps its place from a proposal that's listed first" {
-  new = named("New", 442_025_000)
-  expect printed([new, ridge]) == ["rejected: {overlap} Ridge", "accepted"]
-  expect validate(duplex_blocks, duplex_raster, [new, ridge])[0]
+  proposal = named("New", 442_025_000)
+  expect printed([proposal, ridge]) == ["rejected: {overlap} Ridge", "accepted"]
+  expect validate(duplex_blocks, duplex_raster, [proposal, ridge])[0]
     == :rejected([:overlaps(Neighbor { position: 1, name: "Ridge" })])
-  expect printed([new, Channel { ..ridge, on_air: false }])
+  expect printed([proposal, Channel { ..ridge, on_air: false }])
     == ["accepted", "rejected: {overlap} New"]
 }
 
@@ -30,25 +41,9 @@ test "between two proposals, the earlier still wins" {
   ]
 }
 
-test "a proposal isn't told of a later proposal" {
-  expect printed([wide, ridge, named("Later", 442_050_000)])
-    == ["rejected: {overlap} Ridge", "accepted", "accepted"]
-}
-
 test "of two channels that are on the air the earlier wins, and no proposal is blamed" {
   plan = [named("New", 442_050_000), ridge, Channel { ..wide, on_air: true }]
   expect printed(plan) == ["rejected: {overlap} Wide", "accepted", "rejected: {overlap} Ridge"]
-}
-
-test "a clearance isn't a mark" {
-  plan = [named("Mill", 442_055_000), named("Ridge", 442_050_000, on_air: true)]
-  cleared = [Clearance { name: "Mill", center: 442_055_000 }]
-  expect printed(plan, cleared) == ["rejected: {overlap} Ridge", "accepted"]
-}
-
-test "a mark isn't a clearance" {
-  expect validate(duplex_blocks, duplex_raster, [named("Mill", 442_055_000, on_air: true)])
-    == [:rejected([:off_raster(5_000)])]
 }
 
 test "a proposed pair that loses one half to a later entry keeps nobody out with the other" {
@@ -59,6 +54,100 @@ test "a proposed pair that loses one half to a later entry keeps nobody out with
   ]
 
   expect printed_entries(plan) == ["rejected: receive half: {overlap} Link", "accepted", "accepted"]
+}
+
+test "a clearance isn't a mark" {
+  plan = [named("Mill", 442_055_000), named("Ridge", 442_050_000, on_air: true)]
+  cleared = [Clearance { name: "Mill", center: 442_055_000 }]
+  expect printed(plan, cleared) == ["rejected: {overlap} Ridge", "accepted"]
+}
+
+test "a pair that's cleared and on the air keeps its place" {
+  plan = [single("New", 442_050_000), pair("Mill", 442_055_000, 447_055_000, on_air: true)]
+  cleared = [442_055_000, 447_055_000].map(center => Clearance { name: "Mill", center })
+  expect printed_entries(plan, cleared) == ["rejected: {overlap} Mill's transmit half", "accepted"]
+}
+
+// An entry that's on the air is excused nothing, but it keeps proposals out even if it's rejected.
+
+test "a mark isn't a clearance" {
+  expect validate(duplex_blocks, duplex_raster, [named("Mill", 442_055_000, on_air: true)])
+    == [:rejected([:off_raster(5_000)])]
+}
+
+test "a marked channel that's rejected for the raster keeps a proposal out" {
+  expect printed([new, mill]) == ["rejected: {overlap} Mill", off_raster]
+  expect validate(duplex_blocks, duplex_raster, [new, mill])[0]
+    == :rejected([:overlaps(Neighbor { position: 1, name: "Mill" })])
+}
+
+test "a mark excuses no split, and a marked pair that's rejected for one keeps a proposal out" {
+  plan = [single("New", 442_025_000), pair("Odd", 442_025_000, 447_050_000, on_air: true)]
+  expect printed_entries(plan) == [
+    "rejected: {overlap} Odd's transmit half",
+    "rejected: its split of 5,025,000 Hz isn't allowed",
+  ]
+}
+
+test "a marked pair that's rejected keeps out a proposal, but not a marked entry" {
+  link = single("Link", 447_025_000, on_air: true)
+  quarry = pair("Quarry", 442_025_000, 447_025_000, on_air: true)
+  talk = single("Talk", 442_025_000)
+  lost = "rejected: receive half: {overlap} Link"
+  expect printed_entries([link, quarry, talk])
+    == ["accepted", lost, "rejected: {overlap} Quarry's transmit half"]
+
+  expect printed_entries([link, quarry, single("Talk", 442_025_000, on_air: true)])
+    == ["accepted", lost, "accepted"]
+
+  expect printed_entries([link, pair("Quarry", 442_025_000, 447_025_000), talk])
+    == ["accepted", lost, "accepted"]
+}
+
+test "a marked pair that loses to an earlier marked entry keeps out a proposal that's listed first" {
+  plan = [
+    single("Talk", 442_025_000),
+    single("Link", 447_025_000, on_air: true),
+    pair("Quarry", 442_025_000, 447_025_000, on_air: true),
+  ]
+
+  expect printed_entries(plan) == [
+    "rejected: {overlap} Quarry's transmit half",
+    "accepted",
+    "rejected: receive half: {overlap} Link",
+  ]
+}
+
+test "a marked channel that loses to a cleared one keeps a proposal out" {
+  plan = [mill, named("Ridge", 442_050_000, on_air: true), named("New", 442_037_500, 16_000)]
+  expect printed(plan, [Clearance { name: "Mill", center: 442_055_000 }])
+    == ["accepted", "rejected: {overlap} Mill", "rejected: {overlap} Ridge"]
+}
+
+test "a proposal may touch a marked channel that's rejected, but not overlap it by half a hertz" {
+  center = each(442_062_500, 442_037_500)
+  unmasked = Channel { ..channel(center, 11_250, 5_000), name: "Mill", on_air: true }
+  too_narrow = "rejected: its mask doesn't cover its necessary bandwidth"
+  expect printed([unmasked, Channel { ..new, bandwidth: 13_750 }]) == [too_narrow, "accepted"]
+  expect printed([unmasked, Channel { ..new, bandwidth: 13_751 }])
+    == [too_narrow, "rejected: {overlap} Mill"]
+}
+
+test "a proposed pair that loses a half to a rejected marked channel keeps nobody out" {
+  plan = [
+    pair("Hill", 442_050_000, 447_050_000),
+    single("Mill", 447_055_000, on_air: true),
+    single("Talk", 442_050_000),
+  ]
+
+  expect printed_entries(plan) == ["rejected: receive half: {overlap} Mill", off_raster, "accepted"]
+}
+
+// Which neighbor is named.
+
+test "a proposal isn't told of a later proposal" {
+  expect printed([wide, ridge, named("Later", 442_050_000)])
+    == ["rejected: {overlap} Ridge", "accepted", "accepted"]
 }
 
 test "a proposal is told of later pairs by their positions in the list, the lower first" {
@@ -80,37 +169,45 @@ test "a proposal is told of later pairs by their positions in the list, the lowe
   ]))
 }
 
-test "a pair that's cleared and on the air keeps its place" {
-  plan = [single("New", 442_050_000), pair("Mill", 442_055_000, 447_055_000, on_air: true)]
-  cleared = [442_055_000, 447_055_000].map(center => Clearance { name: "Mill", center })
-  expect printed_entries(plan, cleared) == ["rejected: {overlap} Mill's transmit half", "accepted"]
+test "a proposal is told of a marked channel, and not of a nearer proposal" {
+  expect printed([near, ridge, sprawling]) == ["accepted", "accepted", "rejected: {overlap} Ridge"]
 }
 
-test "a mark excuses no split, and a marked pair that's rejected for one keeps a proposal out" {
-  plan = [single("New", 442_025_000), pair("Odd", 442_025_000, 447_050_000, on_air: true)]
-  expect printed_entries(plan) == [
-    "rejected: {overlap} Odd's transmit half",
-    "rejected: its split of 5,025,000 Hz isn't allowed",
-  ]
+test "a side that no marked channel overlaps names the nearest earlier proposal" {
+  plan = [near, ridge, named("Far", 442_075_000), sprawling, named("Later", 442_062_500)]
+  expect printed(plan)[3..] == ["rejected: {overlap} Ridge; {overlap} Far", "accepted"]
 }
 
-test "a marked pair that loses to an earlier marked entry keeps out a proposal that's listed first" {
+test "below, the marked channel that ends highest is named, and a tie goes to the earlier" {
   plan = [
-    single("Talk", 442_025_000),
-    single("Link", 447_025_000, on_air: true),
-    pair("Quarry", 442_025_000, 447_025_000, on_air: true),
+    named("Narrow", each(442_045_000, 442_043_000), 2_000, on_air: true),
+    named("Broad", 442_036_000, 24_000, on_air: true),
+    named("Twin", 442_042_000, 12_000, on_air: true),
+    new,
   ]
 
-  expect printed_entries(plan) == [
-    "rejected: {overlap} Quarry's transmit half",
-    "accepted",
-    "rejected: receive half: {overlap} Link",
-  ]
+  expect printed(plan)[3] == "rejected: {overlap} Broad"
 }
 
-test "a pattern that lists the older fields still builds if it ends with `..`" {
-  Channel { name, center, bandwidth, mask: _, .. } = ridge
-  expect (name, center, bandwidth) == ("Ridge", 442_025_000, 11_250)
-  expect pair("Hill", 442_050_000, 447_050_000) is :pair(Pair { name: _, transmit, receive, .. })
-    and receive.center - transmit.center == 5_000_000
+test "above, the marked channel that begins lowest is named, even over an accepted one" {
+  plan = [
+    named("Good", 442_062_500, 14_000, on_air: true),
+    named("Broad", 442_064_000, 24_000, on_air: true),
+    named("Twin", 442_058_000, 12_000, on_air: true),
+    new,
+  ]
+
+  expect printed(plan)[0] == "accepted"
+  expect printed(plan)[3] == "rejected: {overlap} Broad"
+}
+
+test "a marked channel that has the same center counts as below" {
+  plan = [new, mill, named("Same", 442_050_000, 2_000, on_air: true)]
+  expect printed(plan)[0] == "rejected: {overlap} Same; {overlap} Mill"
+}
+
+test "of a marked pair's halves that tie, the transmit half is named" {
+  center = each(442_045_000, 442_055_000)
+  expect printed_entries([Entry.single(new), pair("Loop", center, center, on_air: true)])[0]
+    == "rejected: {overlap} Loop's transmit half"
 }

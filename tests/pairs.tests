@@ -19,7 +19,7 @@ test "either half may be the higher, if the split is allowed" {
   expect printed_entries(plan, splits: [4_999_999, 5_000_001]) == [refusal, refusal]
 }
 
-test "a rejected pair's good half keeps nobody out" {
+test "a proposed pair that's rejected keeps nobody out with its good half" {
   expect printed_entries([single("Link", 447_025_000), ridge, single("Talk", 442_025_000)]) == [
     "accepted",
     "rejected: receive half: its necessary bandwidth overlaps that of Link",
@@ -27,7 +27,7 @@ test "a rejected pair's good half keeps nobody out" {
   ]
 }
 
-test "a pair that's rejected only for its split keeps nobody out" {
+test "a proposed pair that's rejected only for its split keeps nobody out" {
   plan = [ridge, single("Link", 447_025_000), single("Talk", 442_025_000)]
   expect verdicts(plan, [])[1..] == [:accepted, :accepted]
 }

@@ -19,15 +19,15 @@ test "being off the raster doesn't hide a channel's other faults" {
 test "a microwave link that breaks every rule is told of them all" {
   band = Block { name: "6 GHz", low: 5_925_000_000, high: 6_025_000_000 }
   raster = Raster { origin: 5_945_200_000, spacing: 29_650_000 }
-  on_air = channel(6_004_500_000, bandwidth: 28_000_000, reach: 15_000_000)
-  proposed = channel(6_020_000_000, bandwidth: 28_000_000, reach: 13_000_000)
-  expect validate([band], raster, [on_air, proposed]) == [
+  earlier = channel(6_004_500_000, bandwidth: 28_000_000, reach: 15_000_000)
+  later = channel(6_020_000_000, bandwidth: 28_000_000, reach: 13_000_000)
+  expect validate([band], raster, [earlier, later]) == [
     :accepted,
     :rejected([
       :off_raster(15_500_000),
       :mask_too_narrow,
       :crosses_edge(upper(band), 8_000_000),
-      :overlaps(Neighbor { position: 0, name: on_air.name }),
+      :overlaps(Neighbor { position: 0, name: earlier.name }),
     ]),
   ]
 }

@@ -1,102 +1,0 @@
-// A marked entry transmits whatever its verdict, so no proposal is accepted on top of one.
-
-import bandplan { Channel, Clearance, Entry, Neighbor, validate }
-import ./printed { overlap, printed, printed_entries }
-import ./samples { channel, duplex_blocks, duplex_raster, named, pair, single }
-
-const off_raster = "rejected: its center is 5,000 Hz above a raster point"
-const new = named("New", 442_050_000)
-const mill = named("Mill", 442_055_000, on_air: true)
-
-test "a marked channel that's rejected for the raster keeps a proposal out" {
-  expect printed([new, mill]) == ["rejected: {overlap} Mill", off_raster]
-  expect validate(duplex_blocks, duplex_raster, [new, mill])[0]
-    == :rejected([:overlaps(Neighbor { position: 1, name: "Mill" })])
-}
-
-test "a marked pair that's rejected keeps out a proposal, but not a marked entry" {
-  link = single("Link", 447_025_000, on_air: true)
-  quarry = pair("Quarry", 442_025_000, 447_025_000, on_air: true)
-  talk = single("Talk", 442_025_000)
-  lost = "rejected: receive half: {overlap} Link"
-  expect printed_entries([link, quarry, talk])
-    == ["accepted", lost, "rejected: {overlap} Quarry's transmit half"]
-
-  expect printed_entries([link, quarry, single("Talk", 442_025_000, on_air: true)])
-    == ["accepted", lost, "accepted"]
-
-  expect printed_entries([link, pair("Quarry", 442_025_000, 447_025_000), talk])
-    == ["accepted", lost, "accepted"]
-}
-
-test "a marked channel that loses to a cleared one keeps a proposal out" {
-  plan = [mill, named("Ridge", 442_050_000, on_air: true), named("New", 442_037_500, 16_000)]
-  expect printed(plan, [Clearance { name: "Mill", center: 442_055_000 }])
-    == ["accepted", "rejected: {overlap} Mill", "rejected: {overlap} Ridge"]
-}
-
-test "a proposal may touch a marked channel that's rejected, but not overlap it by half a hertz" {
-  center = each(442_062_500, 442_037_500)
-  unmasked = Channel { ..channel(center, 11_250, 5_000), name: "Mill", on_air: true }
-  too_narrow = "rejected: its mask doesn't cover its necessary bandwidth"
-  expect printed([unmasked, Channel { ..new, bandwidth: 13_750 }]) == [too_narrow, "accepted"]
-  expect printed([unmasked, Channel { ..new, bandwidth: 13_751 }])
-    == [too_narrow, "rejected: {overlap} Mill"]
-}
-
-test "a proposed pair that loses a half to a rejected marked channel keeps nobody out" {
-  plan = [
-    pair("Hill", 442_050_000, 447_050_000),
-    single("Mill", 447_055_000, on_air: true),
-    single("Talk", 442_050_000),
-  ]
-
-  expect printed_entries(plan) == ["rejected: receive half: {overlap} Mill", off_raster, "accepted"]
-}
-
-const near = named("Near", 442_037_500)
-const ridge = named("Ridge", 442_025_000, on_air: true)
-const wide = Channel { ..channel(442_050_000, 45_000, 22_500), name: "Wide" }
-
-test "a proposal is told of a marked channel, and not of a nearer proposal" {
-  expect printed([near, ridge, wide]) == ["accepted", "accepted", "rejected: {overlap} Ridge"]
-}
-
-test "a side that no marked channel overlaps names the nearest earlier proposal" {
-  plan = [near, ridge, named("Far", 442_075_000), wide, named("Later", 442_062_500)]
-  expect printed(plan)[3..] == ["rejected: {overlap} Ridge; {overlap} Far", "accepted"]
-}
-
-test "below, the marked channel that ends highest is named, and a tie goes to the earlier" {
-  plan = [
-    named("Narrow", each(442_045_000, 442_043_000), 2_000, on_air: true),
-    named("Broad", 442_036_000, 24_000, on_air: true),
-    named("Twin", 442_042_000, 12_000, on_air: true),
-    new,
-  ]
-
-  expect printed(plan)[3] == "rejected: {overlap} Broad"
-}
-
-test "above, the marked channel that begins lowest is named, even over an accepted one" {
-  plan = [
-    named("Good", 442_062_500, 14_000, on_air: true),
-    named("Broad", 442_064_000, 24_000, on_air: true),
-    named("Twin", 442_058_000, 12_000, on_air: true),
-    new,
-  ]
-
-  expect printed(plan)[0] == "accepted"
-  expect printed(plan)[3] == "rejected: {overlap} Broad"
-}
-
-test "a marked channel that has the same center counts as below" {
-  plan = [new, mill, named("Same", 442_050_000, 2_000, on_air: true)]
-  expect printed(plan)[0] == "rejected: {overlap} Same; {overlap} Mill"
-}
-
-test "of a marked pair's halves that tie, the transmit half is named" {
-  center = each(442_045_000, 442_055_000)
-  expect printed_entries([Entry.single(new), pair("Loop", center, center, on_air: true)])[0]
-    == "rejected: {overlap} Loop's transmit half"
-}
