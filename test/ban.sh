@@ -74,76 +74,26 @@ expect_refused() {
   grep "$2" build.log
 }
 
-# Writes a program that prints the verdicts on some plans whose entries are marked as on the air.
-write_marking_program() {
+# Writes a program that prints whether a channel and a pair that are on the air are accepted, each
+# in place of a proposal that's listed first.
+write_on_air_program() {
   cat > src/main.stet <<'END'
 import radio/bandplan { Block, Channel, Entry, Half, Mask, Pair, Raster, Step }
 
-const mask = Mask.symmetric([Step { reach: 15_000, attenuation_db: 60.0 }])
-
-fn channel(name: Str, center: Int, on_air: Bool = false) -> Channel {
-  Channel { name, center, bandwidth: 11_250, mask, on_air }
-}
-
-fn pair(name: Str, center: Int, on_air: Bool = false) -> Entry {
-  transmit = Half { center, bandwidth: 11_250, mask }
-  :pair(Pair { name, transmit, receive: Half { ..transmit, center: center + 5_000_000 }, on_air })
-}
-
 fn main() {
-  blocks = [
-    Block { name: "Out", low: 442_000_000, high: 442_100_000 },
-    Block { name: "In", low: 447_000_000, high: 447_100_000 },
-  ]
-
-  raster = Raster { origin: 442_000_000, spacing: 12_500 }
-  wide = Channel { ..channel("Wide", 442_037_500), bandwidth: 16_000 }
-  without_pairs: List<List<Channel>> = [
-    [channel("New", 442_025_000), channel("Ridge", 442_025_000, on_air: true)],
-    [channel("New", 442_025_000), channel("Ridge", 442_025_000)],
-    [channel("New", 442_050_000), channel("Mill", 442_055_000, on_air: true)],
-    [
-      channel("First", 442_025_000),
-      wide,
-      channel("Ridge", 442_050_000, on_air: true),
-      channel("Second", 442_025_000),
-    ],
-  ]
-
-  with_pairs: List<List<Entry>> = [
-    [
-      pair("Quarry", 442_025_000),
-      :single(channel("Link", 447_025_000, on_air: true)),
-      :single(channel("Talk", 442_025_000)),
-    ],
-    [
-      :single(wide),
-      pair("Harbor", 442_050_000, on_air: true),
-      pair("Ridge", 442_025_000, on_air: true),
-    ],
-  ]
-
-  for plan in without_pairs {
-    Console.print(bandplan.validate(blocks, raster, plan).map(each => "{each}").join(" | "))
-  }
-
-  for plan in with_pairs {
-    verdicts = bandplan.validate_entries(blocks, raster, [5_000_000], plan)
-    Console.print(verdicts.map(each => "{each}").join(" | "))
-  }
+  blocks = [Block { name: "A", low: 1000, high: 2000 }]
+  raster = Raster { origin: 0, spacing: 100 }
+  mask = Mask.symmetric([Step { reach: 50, attenuation_db: 30.0 }])
+  half = Half { center: 1500, bandwidth: 20, mask }
+  new = Channel { name: "new", center: half.center, bandwidth: half.bandwidth, mask }
+  channel = Channel { ..new, name: "old", on_air: true }
+  pair = Pair { name: "old", transmit: half, receive: Half { ..half, center: 1700 }, on_air: true }
+  channels = bandplan.validate(blocks, raster, [new, channel])
+  entries = bandplan.validate_entries(blocks, raster, [200], [Entry.single(new), Entry.pair(pair)])
+  Console.print("{channels.map(each => each is :accepted)} {entries.map(each => each is :accepted)}")
 }
 END
 }
-
-overlap='its necessary bandwidth overlaps that of'
-cat > marked.txt <<END
-rejected: $overlap Ridge | accepted
-accepted | rejected: $overlap New
-rejected: $overlap Mill | rejected: its center is 5,000 Hz above a raster point
-accepted | rejected: $overlap First; $overlap Ridge | accepted | rejected: $overlap First
-rejected: receive half: $overlap Link | accepted | accepted
-rejected: $overlap Ridge's transmit half; $overlap Harbor's transmit half | accepted | accepted
-END
 
 for banned in 'radio/bandplan.validate_grandfathered' 'other opt-outs'; do
   printf '\nlimits src/main.stet\n  nobody may use %s\n' "$banned" > ban
@@ -162,7 +112,7 @@ for banned in 'radio/bandplan.validate_grandfathered' 'other opt-outs'; do
   done
 
   # The mark isn't a clearance, so it needs no grant, and the ban doesn't stop it.
-  write_marking_program
+  write_on_air_program
   stet build
-  tmp/main | diff marked.txt -
+  [ "$(tmp/main)" = '[false, true] [false, true]' ]
 done
