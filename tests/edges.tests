@@ -1,5 +1,6 @@
 import bandplan { Block, Channel, Mask, Step, Verdict, validate }
-import ./samples { channel, east, every_hertz, lower, steps, upper, west }
+import ./printed { printed }
+import ./samples { channel, east, every_hertz, lower, named, steps, upper, west }
 
 fn verdict(blocks: [Block], only: Channel) -> Verdict { validate(blocks, every_hertz, [only])[0] }
 
@@ -51,6 +52,14 @@ test "a center that's in no block is blamed on the nearest edge" {
   expect verdict([west, east], channel(2040)) == :rejected([:outside_edge(upper(west))])
   expect verdict([west, east], channel(2060)) == :rejected([:outside_edge(lower(east))])
   expect verdict([], channel(1500)) == :rejected([:no_blocks])
+}
+
+test "a center that's in no block is blamed on an edge, even if its mask is empty" {
+  bare = Channel { ..named("Bare", 442_137_500), mask: Mask.symmetric([]) }
+  expect printed([bare]) == [
+    "rejected: its mask doesn't cover its necessary bandwidth; "
+      + "its center is in unlicensed spectrum, beyond the upper edge of block Out (442,100,000 Hz)",
+  ]
 }
 
 test "the nearest edge is found to the hertz, across a gap of any size" {

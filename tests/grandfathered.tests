@@ -1,6 +1,6 @@
 import bandplan { Channel, Clearance, Entry, Neighbor, Verdict, validate, validate_grandfathered }
-import ./printed { printed_entries }
-import ./samples { channel, east, hundreds, lower, pair, single, upper, west }
+import ./printed { printed, printed_entries }
+import ./samples { channel, east, hundreds, lower, named, pair, single, upper, west }
 
 // Validates a plan in which one channel has been cleared.
 fn admitting(legacy: Channel, plan: [Channel]) -> List<Verdict> {
@@ -20,6 +20,15 @@ test "admitting one channel excuses no other" {
   renamed = Channel { ..legacy, name: "newcomer" }
   recased = Channel { ..legacy, name: legacy.name.upper_ascii() }
   expect admitting(legacy, [each(retuned, renamed, recased)]) == [:rejected([:off_raster(25)])]
+}
+
+test "a clearance lasts if its channel is widened, and one that matches nothing is ignored" {
+  cleared = [
+    Clearance { name: "Mill", center: 442_055_000 },
+    Clearance { name: "Gone", center: 442_030_000 },
+  ]
+
+  expect printed([named("Mill", 442_055_000, bandwidth: 20_000)], cleared) == ["accepted"]
 }
 
 test "an admitted channel's mask is still checked" {

@@ -1,8 +1,8 @@
 // Entries that are on the air: who keeps whom out, and which neighbor is named.
 
-import bandplan { Channel, Clearance, Entry, Neighbor, validate, validate_entries }
+import bandplan { Channel, Clearance, Entry, Neighbor, Pair, validate, validate_entries }
 import ./printed { overlap, printed, printed_entries }
-import ./samples { channel, duplex_blocks, duplex_raster, named, pair, single }
+import ./samples { channel, duplex_blocks, duplex_raster, half, named, pair, single }
 
 const off_raster = "rejected: its center is 5,000 Hz above a raster point"
 
@@ -86,6 +86,19 @@ test "a mark excuses no split, and a marked pair that's rejected for one keeps a
   expect printed_entries(plan) == [
     "rejected: {overlap} Odd's transmit half",
     "rejected: its split of 5,025,000 Hz isn't allowed",
+  ]
+}
+
+test "a channel that's on the air outside every block keeps a proposal out" {
+  plan = [
+    Channel { ..channel(442_105_000, 40_000, 20_000), name: "Stray", on_air: true },
+    Channel { ..channel(442_087_500, 11_250, 12_500), name: "New" },
+  ]
+
+  expect printed(plan) == [
+    "{off_raster}; "
+      + "its center is in unlicensed spectrum, beyond the upper edge of block Out (442,100,000 Hz)",
+    "rejected: {overlap} Stray",
   ]
 }
 
@@ -210,4 +223,46 @@ test "of a marked pair's halves that tie, the transmit half is named" {
   center = each(442_045_000, 442_055_000)
   expect printed_entries([Entry.single(new), pair("Loop", center, center, on_air: true)])[0]
     == "rejected: {overlap} Loop's transmit half"
+}
+
+test "a tie between a pair's halves is broken by half a hertz" {
+  (bandwidth, expected) = each((12_000, "transmit"), (12_001, "receive"))
+  transmit = half(442_046_000, 8_000)
+  looped = Pair { name: "Loop", transmit, receive: half(442_044_000, bandwidth), on_air: true }
+  verdicts = printed_entries([Entry.pair(looped), Entry.single(new)])
+  expect verdicts[0].starts_with("rejected: ")
+  expect verdicts[1] == "rejected: {overlap} Loop's {expected} half"
+}
+
+test "each half of a pair that's on the air is told of a neighbor on each side" {
+  plan = [
+    pair("Ridge", 442_025_000, 447_025_000, on_air: true),
+    pair("Harbor", 442_050_000, 447_050_000, on_air: true),
+    pair("Wide", 442_037_500, 447_037_500, bandwidth: 16_000, on_air: true),
+  ]
+
+  expect printed_entries(plan) == [
+    "accepted",
+    "accepted",
+    [
+      "rejected: transmit half: {overlap} Ridge's transmit half",
+      "transmit half: {overlap} Harbor's transmit half",
+      "receive half: {overlap} Ridge's receive half",
+      "receive half: {overlap} Harbor's receive half",
+    ].join("; "),
+  ]
+}
+
+test "one half may be told of a proposal, and the other of an entry that's on the air" {
+  plan = [
+    single("Near", 442_062_500),
+    pair("Hill", 442_050_000, 447_050_000, bandwidth: 16_000),
+    single("Mill", 447_045_000, on_air: true),
+  ]
+
+  expect printed_entries(plan) == [
+    "accepted",
+    "rejected: transmit half: {overlap} Near; receive half: {overlap} Mill",
+    "rejected: its center is 7,500 Hz above a raster point",
+  ]
 }

@@ -1,8 +1,8 @@
 import bandplan {
-  Block, Entry, EntryVerdict, Neighbor, Pair, PairFaults, Raster, Width, validate_entries,
+  Block, Channel, Entry, EntryVerdict, Neighbor, Pair, PairFaults, Raster, Width, validate_entries,
 }
-import ./printed { printed_entries }
-import ./samples { duplex_blocks, duplex_raster, every_hertz, half, pair, single, upper }
+import ./printed { overlap, printed_entries }
+import ./samples { channel, duplex_blocks, duplex_raster, every_hertz, half, pair, single, upper }
 
 fn verdicts(plan: [Entry], splits: [Width] = [5_000_000]) -> List<EntryVerdict> {
   validate_entries(duplex_blocks, duplex_raster, splits, plan)
@@ -39,6 +39,20 @@ test "each half of an accepted pair is a neighbor" {
     "rejected: transmit half: its necessary bandwidth overlaps that of Ridge's transmit half; "
       + "receive half: its necessary bandwidth overlaps that of Ridge's receive half",
     "rejected: its necessary bandwidth overlaps that of Ridge's receive half",
+  ]
+}
+
+test "a channel between a pair's halves is told of both" {
+  wide = Channel { ..channel(442_050_000, 45_000, 22_500), name: "Wide" }
+  plan = [pair("Inside", 442_025_000, 442_075_000), Entry.single(wide)]
+  expect printed_entries(plan, splits: [5_000_000, 50_000])
+    == ["accepted", "rejected: {overlap} Inside's transmit half; {overlap} Inside's receive half"]
+}
+
+test "with no blocks, each half is told so" {
+  expect printed_entries([pair("Hill", 442_025_000, 447_025_000)], blocks: []) == [
+    "rejected: transmit half: there are no licensed blocks; "
+      + "receive half: there are no licensed blocks",
   ]
 }
 
