@@ -7,13 +7,14 @@ must only panic explicitly
 must terminate
 
 import ./alone { own_faults }
+import ./bands { Band, channel_band, overlap_fault }
 import ./channels
 import ./licenses
 import ./marked { Marked }
 import ./mixed
 import ./mixed_rules
 import ./neighbors
-import ./occupancy { Band, Occupancy, channel_band, overlap_fault }
+import ./occupancy { Occupancy }
 import ./pairs
 import ./priority { judging_order }
 import ./rasters

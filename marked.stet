@@ -1,9 +1,9 @@
 // The necessary bandwidths of the entries that are marked as on the air, whatever their verdicts.
 // Unlike accepted ones they may overlap each other, so the nearest needn't be the one in the way.
 
+import ./bands { Band, overlaps, share_spectrum, side_of }
 import ./channels { Hertz }
 import ./licenses { Side }
-import ./occupancy { Band, overlap, overlaps, side_of }
 
 // `centers` has each band's center, in order. `lower[i]` is the band that reaches highest of those
 // up to `i`, and `upper[i]` is the one that reaches lowest of those from `i` on. The centers are
@@ -50,11 +50,11 @@ pub fn Marked.of(take bands: List<Band>) -> Marked {
 // If that one doesn't overlap it, no other on its side does.
 pub fn Marked.clash(self, side: Side, band: Band) -> Band? {
   claim if result is some(named) {
-    @has(named) and overlap(band, named) and side_of(named, band) == side
+    @has(named) and share_spectrum(band, named) and side_of(named, band) == side
   }
 
   claim every other: Band {
-    if @has(other) and overlap(band, other) and side_of(other, band) == side {
+    if @has(other) and share_spectrum(band, other) and side_of(other, band) == side {
       result is some(named) and not beats(side, other, named)
     }
   }

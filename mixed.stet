@@ -1,12 +1,13 @@
 // Decides a plan that mixes single channels and pairs.
 
 import ./alone { own_faults }
+import ./bands { Band, channel_band, half_band, overlap_fault, overlaps, share_spectrum }
 import ./channels { Channel, Width }
 import ./licenses { Block }
 import ./marked { Marked }
 import ./mixed_rules
 import ./neighbors
-import ./occupancy { Band, Occupancy, channel_band, half_band, overlap, overlap_fault, overlaps }
+import ./occupancy { Occupancy }
 import ./pairs { Entry, Pair, as_channel, is_on_air }
 import ./priority { judging_order }
 import ./rasters { Clearance, Raster }
@@ -201,11 +202,11 @@ spec fn Progress.has_room_for(self, entry: Entry) -> Bool {
     :pair(pair) => {
       transmit = half_band(@position, pair, :transmit)
       receive = half_band(@position, pair, :receive)
-      @is_free(transmit) and @is_free(receive) and not overlap(transmit, receive)
+      @is_free(transmit) and @is_free(receive) and not share_spectrum(transmit, receive)
     }
   }
 }
 
 spec fn Progress.is_free(self, band: Band) -> Bool {
-  every other: Band { not (@occupied.has(other) and overlap(band, other)) }
+  every other: Band { not (@occupied.has(other) and share_spectrum(band, other)) }
 }

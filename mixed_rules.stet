@@ -2,9 +2,9 @@
 // about one entry. `ahead` has the verdicts on the entries that outrank it, each at its position in
 // the plan, and counts every other entry as rejected.
 
+import ./bands { Band }
 import ./channels { Channel, Width }
 import ./licenses { Block }
-import ./occupancy { Band }
 import ./pairs { Direction, Entry, Half, Pair }
 import ./rasters { Clearance, Raster }
 import ./rules

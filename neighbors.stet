@@ -1,8 +1,9 @@
 // Which neighbors keep a channel or a half out.
 
+import ./bands { Band, share_spectrum, side_of }
 import ./licenses { Side }
 import ./marked { Marked, beats }
-import ./occupancy { Band, Occupancy, overlap, side_of }
+import ./occupancy { Occupancy }
 
 // Returns at most one band on each side that keeps `band` out, the lower first. `on_air` is the
 // mark of the entry that it belongs to.
@@ -37,7 +38,7 @@ pub spec fn keeps_out(
   band: Band,
   other: Band,
 ) -> Bool {
-  overlap(band, other) and (occupied.has(other) or (not on_air and marked.has(other)))
+  share_spectrum(band, other) and (occupied.has(other) or (not on_air and marked.has(other)))
 }
 
 spec fn is_to_name(
@@ -53,7 +54,7 @@ spec fn is_to_name(
     and (every other: Band {
       if not on_air
           and marked.has(other)
-          and overlap(band, other)
+          and share_spectrum(band, other)
           and side_of(other, band) == side {
         is_marked and not beats(side, other, named)
       }
