@@ -10,11 +10,11 @@ import ./alone { own_faults }
 import ./bands { Band, channel_band, overlap_fault }
 import ./channels
 import ./licenses
-import ./marked { Marked }
 import ./mixed
 import ./mixed_rules
 import ./neighbors
 import ./occupancy { Occupancy }
+import ./on_air_bands { OnAirBands }
 import ./pairs
 import ./priority { judging_order }
 import ./rasters
@@ -102,7 +102,7 @@ fn decide(blocks: [Block], raster: Raster, cleared: [Clearance], plan: [Channel]
 
   excused = Set.of(cleared)
   rasters_vary = blocks.any(block => block.raster is not none)
-  marked = Marked.of(marked_bands(plan))
+  on_air = OnAirBands.of(bands_on_air(plan))
   var occupied = Occupancy.new()
 
   // Until its turn, a channel counts as rejected, and so occupies nothing.
@@ -142,18 +142,18 @@ fn decide(blocks: [Block], raster: Raster, cleared: [Clearance], plan: [Channel]
     var faults = own_faults(blocks, raster, rasters_vary, is_excused, channel)
     prove rules.is_in_order(plan, position, faults)
 
-    clashes = neighbors.clashes(marked, occupied, channel.on_air, band)
+    clashes = neighbors.clashes(on_air, occupied, channel.on_air, band)
     prove every i in 0..plan.size {
       if decided[i] is :accepted { occupied.has(channel_band(i, plan[i])) }
     }
 
     prove every i in 0..plan.size {
-      if plan[i].on_air { marked.has(channel_band(i, plan[i])) }
+      if plan[i].on_air { on_air.has(channel_band(i, plan[i])) }
     }
 
     prove every i in 0..plan.size {
       if rules.keeps_out(plan, decided, i, position) {
-        neighbors.keeps_out(marked, occupied, channel.on_air, band, channel_band(i, plan[i]))
+        neighbors.keeps_out(on_air, occupied, channel.on_air, band, channel_band(i, plan[i]))
           and not clashes.is_empty()
       }
     }
@@ -194,7 +194,7 @@ fn decide(blocks: [Block], raster: Raster, cleared: [Clearance], plan: [Channel]
   decided
 }
 
-fn marked_bands(plan: [Channel]) -> List<Band> {
+fn bands_on_air(plan: [Channel]) -> List<Band> {
   claim every band: Band {
     result.has(band)
       == (band.position < plan.size

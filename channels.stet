@@ -13,8 +13,8 @@ pub data Step { reach: Hertz, attenuation_db: F64 }
 // The steps below and above a channel's center, in any order. A side ends at its farthest step.
 pub data Mask { below: List<Step>, above: List<Step> }
 
-// The necessary bandwidth lies half below the center and half above it. A channel that isn't marked
-// as on the air is a proposal.
+// The necessary bandwidth lies half below the center and half above it. A channel that isn't on the
+// air is a proposal.
 pub data Channel { name: Text, center: Hertz, bandwidth: Width, mask: Mask, on_air: Bool = false }
 
 // Makes a mask that has the same steps on both sides.

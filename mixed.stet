@@ -4,10 +4,10 @@ import ./alone { own_faults }
 import ./bands { Band, channel_band, half_band, overlap_fault, overlaps, share_spectrum }
 import ./channels { Channel, Width }
 import ./licenses { Block }
-import ./marked { Marked }
 import ./mixed_rules
 import ./neighbors
 import ./occupancy { Occupancy }
+import ./on_air_bands { OnAirBands }
 import ./pairs { Entry, Pair, as_channel, is_on_air }
 import ./priority { judging_order }
 import ./rasters { Clearance, Raster }
@@ -21,7 +21,7 @@ type Terms {
   rasters_vary: Bool,
   allowed: Set<Width>,
   excused: Set<Clearance>,
-  marked: Marked,
+  on_air: OnAirBands,
   // The lists that the two sets were made from, which the rules are stated by.
   splits: ProofOnly<List<Width>>,
   cleared: ProofOnly<List<Clearance>>,
@@ -53,7 +53,7 @@ pub fn decide(
     rasters_vary,
     allowed: Set.of(splits),
     excused: Set.of(cleared),
-    marked: Marked.of(marked_bands(plan)),
+    on_air: OnAirBands.of(bands_on_air(plan)),
     splits: proof_only(splits),
     cleared: proof_only(cleared),
   }
@@ -98,8 +98,8 @@ pub fn decide(
   progress.decided
 }
 
-fn marked_bands(plan: [Entry]) -> List<Band> {
-  claim every band: Band { result.has(band) == mixed_rules.is_in_use(plan, band) }
+fn bands_on_air(plan: [Entry]) -> List<Band> {
+  claim every band: Band { result.has(band) == mixed_rules.is_band_on_air(plan, band) }
 
   var bands = List<Band>()
   for position, entry in plan {
@@ -117,7 +117,7 @@ fn marked_bands(plan: [Entry]) -> List<Band> {
 }
 
 fn Progress.judge_single(self, terms: Terms, plan: [Entry], channel: Channel) -> EntryVerdict {
-  proved require @follows(plan), terms.has_marks_of(plan)
+  proved require @follows(plan), terms.has_bands_on_air_of(plan)
   claim mixed_rules.is_right_for_single(
     terms.blocks, terms.raster, terms.cleared, plan, @decided, channel, result,
   )
@@ -127,7 +127,7 @@ fn Progress.judge_single(self, terms: Terms, plan: [Entry], channel: Channel) ->
 }
 
 fn Progress.judge_pair(self, terms: Terms, plan: [Entry], pair: Pair) -> EntryVerdict {
-  proved require @follows(plan), terms.has_marks_of(plan)
+  proved require @follows(plan), terms.has_bands_on_air_of(plan)
   claim mixed_rules.is_right_for_pair(
     terms.blocks, terms.raster, terms.splits, terms.cleared, plan, @decided, pair, result,
   )
@@ -148,7 +148,7 @@ fn Progress.judge_pair(self, terms: Terms, plan: [Entry], pair: Pair) -> EntryVe
 
 // Returns the faults of the next entry's single channel, or of one of its halves.
 fn Progress.channel_faults(self, terms: Terms, plan: [Entry], channel: Channel) -> List<Fault> {
-  proved require @follows(plan), terms.has_marks_of(plan)
+  proved require @follows(plan), terms.has_bands_on_air_of(plan)
   claim mixed_rules.are_its_faults(
     terms.blocks, terms.raster, terms.cleared, plan, @decided, channel, result,
   )
@@ -157,7 +157,7 @@ fn Progress.channel_faults(self, terms: Terms, plan: [Entry], channel: Channel) 
   prove is_excused == rules.is_cleared(terms.cleared, channel)
   var faults = own_faults(terms.blocks, terms.raster, terms.rasters_vary, is_excused, channel)
   band = channel_band(@position, channel)
-  clashes = neighbors.clashes(terms.marked, @occupied, channel.on_air, band)
+  clashes = neighbors.clashes(terms.on_air, @occupied, channel.on_air, band)
   faults.append(clashes.map(other => overlap_fault(other)))
   faults
 }
@@ -185,8 +185,8 @@ fn Progress.record(edit self, plan: [Entry], take verdict: EntryVerdict) {
   @decided[@position] = verdict
 }
 
-spec fn Terms.has_marks_of(self, plan: [Entry]) -> Bool {
-  every band: Band { @marked.has(band) == mixed_rules.is_in_use(plan, band) }
+spec fn Terms.has_bands_on_air_of(self, plan: [Entry]) -> Bool {
+  every band: Band { @on_air.has(band) == mixed_rules.is_band_on_air(plan, band) }
 }
 
 // Whether the occupied bands are those of the accepted entries, and no others.

@@ -45,10 +45,10 @@ pub spec fn ahead_of(plan: [Entry], decided: [EntryVerdict], position: Int) -> [
 pub spec fn outranks(plan: [Entry], a: Int, b: Int) -> Bool {
   require 0 <= a < plan.size, 0 <= b < plan.size
 
-  if is_marked(plan[a]) == is_marked(plan[b]) { a < b } else { is_marked(plan[a]) }
+  if is_on_air(plan[a]) == is_on_air(plan[b]) { a < b } else { is_on_air(plan[a]) }
 }
 
-spec fn is_marked(entry: Entry) -> Bool {
+spec fn is_on_air(entry: Entry) -> Bool {
   match entry {
     :single(channel) => channel.on_air
     :pair(pair) => pair.on_air
@@ -153,15 +153,15 @@ pub spec fn is_taken(plan: [Entry], ahead: [EntryVerdict], band: Band) -> Bool {
     and band_at(plan, band.position, band.half) == band
 }
 
-// Whether a band is the necessary bandwidth of a marked channel, or of a marked pair's half. Its
-// verdict makes no difference.
-pub spec fn is_in_use(plan: [Entry], band: Band) -> Bool {
-  band_at(plan, band.position, band.half) == band and is_marked(plan[band.position])
+// Whether a band is the necessary bandwidth of a channel or a half that's on the air. Its verdict
+// makes no difference.
+pub spec fn is_band_on_air(plan: [Entry], band: Band) -> Bool {
+  band_at(plan, band.position, band.half) == band and is_on_air(plan[band.position])
 }
 
-// Whether a channel is a proposal, or half of one, that overlaps a band which is in use.
+// Whether a channel is a proposal, or half of one, that overlaps a band which is on the air.
 spec fn is_on_top_of(plan: [Entry], channel: Channel, band: Band) -> Bool {
-  not channel.on_air and is_in_use(plan, band) and overlaps(band, channel)
+  not channel.on_air and is_band_on_air(plan, band) and overlaps(band, channel)
 }
 
 pub spec fn keeps_out(plan: [Entry], ahead: [EntryVerdict], channel: Channel, band: Band) -> Bool {
@@ -169,8 +169,8 @@ pub spec fn keeps_out(plan: [Entry], ahead: [EntryVerdict], channel: Channel, ba
 }
 
 // Whether a neighbor keeps a channel out, and is the one to name on its side. If the channel is on
-// top of any marked bands there, it's the one of those that comes first. Otherwise no other that's
-// accepted is between them.
+// top of any bands there that are on the air, it's the one of those that comes first. Otherwise no
+// other that's accepted is between them.
 pub spec fn is_in_the_way(
   plan: [Entry],
   ahead: [EntryVerdict],
@@ -183,7 +183,7 @@ pub spec fn is_in_the_way(
     and (every other: Band {
       if is_on_top_of(plan, channel, other)
           and (other.center > channel.center) == (named.center > channel.center) {
-        is_in_use(plan, named) and not comes_first(other, named, channel)
+        is_band_on_air(plan, named) and not comes_first(other, named, channel)
       }
     })
     and (is_on_top_of(plan, channel, named) or every other: Band {
@@ -194,7 +194,7 @@ pub spec fn is_in_the_way(
     })
 }
 
-// Of two marked bands on one side of a proposal, whether to name `a` rather than `b`.
+// Of two bands on the air on one side of a proposal, whether to name `a` rather than `b`.
 spec fn comes_first(a: Band, b: Band, proposal: Channel) -> Bool {
   lead = if a.center > proposal.center {
     (2 * b.center - b.width) - (2 * a.center - a.width)

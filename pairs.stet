@@ -6,8 +6,8 @@ pub type Direction = transmit | receive
 
 pub data Half { center: Hertz, bandwidth: Width, mask: Mask }
 
-// Either half may be the higher, and they needn't share a block. A pair that isn't marked as on the
-// air is a proposal.
+// Either half may be the higher, and they needn't share a block. A pair that isn't on the air is a
+// proposal.
 pub data Pair { name: Text, transmit: Half, receive: Half, on_air: Bool = false }
 
 pub type Entry = single(Channel) | pair(Pair)

@@ -9,19 +9,19 @@ pub fn judging_order(on_air: [Bool]) -> List<Size> {
 
   var order = List<Size>()
   order.reserve(on_air.size)
-  for position, is_marked in on_air {
+  for position, is_on_air in on_air {
     invariant is_ranked(on_air, order)
 
-    if is_marked { order.push(position) }
+    if is_on_air { order.push(position) }
   }
 
-  for position, is_marked in on_air {
+  for position, is_on_air in on_air {
     invariant every i in order { i < on_air.size and (on_air[i] or i < position) }
     invariant every i in 0..on_air.size {
       if on_air[i] or i < position { order.has(i) }
     }
 
-    if not is_marked { order.push(position) }
+    if not is_on_air { order.push(position) }
   }
 
   order

@@ -255,14 +255,14 @@ pub proof fn no_rejected_proposal_keeps_another_out(
     any i in 0..plan.size {
       compete(plan[i], plan[j])
         and ((i < j and verdicts[i] is :accepted)
-          or (is_working(plan[i]) and not is_working(plan[j])))
+          or (is_on_air(plan[i]) and not is_on_air(plan[j])))
     }
   }
 }
 
 // A channel that's on the air, and would be accepted alone, can only lose its place to an earlier
 // one that's on the air too.
-pub proof fn no_proposal_costs_a_working_channel_its_place(
+pub proof fn no_proposal_costs_a_channel_on_air_its_place(
   blocks: [Block],
   raster: Raster,
   plan: [Channel],
@@ -281,7 +281,7 @@ pub proof fn no_proposal_costs_a_working_channel_its_place(
   }
 }
 
-pub proof fn no_proposal_costs_a_working_entry_its_place(
+pub proof fn no_proposal_costs_an_entry_on_air_its_place(
   blocks: [Block],
   raster: Raster,
   splits: [Width],
@@ -289,20 +289,20 @@ pub proof fn no_proposal_costs_a_working_entry_its_place(
   cleared: [Clearance],
   j: Size,
 ) {
-  require j < plan.size, is_working(plan[j])
+  require j < plan.size, is_on_air(plan[j])
 
   spec verdicts = grandfathered.validate_entries(blocks, raster, splits, plan, cleared)
   spec alone = grandfathered.validate_entries(blocks, raster, splits, [plan[j]], cleared)
 
   claim if alone[0] is :accepted and verdicts[j] is not :accepted {
     any i in 0..j {
-      is_working(plan[i]) and verdicts[i] is :accepted and compete(plan[i], plan[j])
+      is_on_air(plan[i]) and verdicts[i] is :accepted and compete(plan[i], plan[j])
     }
   }
 }
 
 // A channel that's on the air transmits whatever its verdict, so this doesn't look at that.
-pub proof fn no_proposal_is_accepted_on_a_working_channel(
+pub proof fn no_proposal_is_accepted_on_a_channel_on_air(
   blocks: [Block],
   raster: Raster,
   plan: [Channel],
@@ -317,7 +317,7 @@ pub proof fn no_proposal_is_accepted_on_a_working_channel(
   claim validate_grandfathered(blocks, raster, plan, cleared)[j] is not :accepted
 }
 
-pub proof fn no_proposal_is_accepted_on_a_working_entry(
+pub proof fn no_proposal_is_accepted_on_an_entry_on_air(
   blocks: [Block],
   raster: Raster,
   splits: [Width],
@@ -329,19 +329,19 @@ pub proof fn no_proposal_is_accepted_on_a_working_entry(
   second: Direction,
   half_hertz: Int,
 ) {
-  require i < plan.size, is_working(plan[i]), needs(part(plan[i], first), half_hertz)
-  require j < plan.size, not is_working(plan[j]), needs(part(plan[j], second), half_hertz)
+  require i < plan.size, is_on_air(plan[i]), needs(part(plan[i], first), half_hertz)
+  require j < plan.size, not is_on_air(plan[j]), needs(part(plan[j], second), half_hertz)
 
   claim grandfathered.validate_entries(blocks, raster, splits, plan, cleared)[j] is not :accepted
 
-  // The working entry's band is one that the proposal has to stay clear of.
+  // The band that's on the air is one that the proposal has to stay clear of.
   spec half: Direction? = if plan[i] is :pair(_) { some(first) } else { none }
-  prove mixed_rules.band_at(plan, i, half) is some(band) and mixed_rules.is_in_use(plan, band)
+  prove mixed_rules.band_at(plan, i, half) is some(band) and mixed_rules.is_band_on_air(plan, band)
 }
 
-// A proposal that overlaps a working channel is told of one on that side, so withdrawing other
-// proposals never looks like a cure.
-pub proof fn no_rejection_hides_a_working_channel(
+// A proposal that overlaps a channel that's on the air is told of one on that side, so withdrawing
+// other proposals never looks like a cure.
+pub proof fn no_rejection_hides_a_channel_on_air(
   blocks: [Block],
   raster: Raster,
   plan: [Channel],
@@ -360,7 +360,7 @@ pub proof fn no_rejection_hides_a_working_channel(
     }
 }
 
-pub proof fn no_rejection_hides_a_working_entry(
+pub proof fn no_rejection_hides_an_entry_on_air(
   blocks: [Block],
   raster: Raster,
   splits: [Width],
@@ -371,7 +371,7 @@ pub proof fn no_rejection_hides_a_working_entry(
   j: Size,
   second: Direction,
 ) {
-  require i < plan.size, is_working(plan[i]), j < plan.size, not is_working(plan[j])
+  require i < plan.size, is_on_air(plan[i]), j < plan.size, not is_on_air(plan[j])
   require meet(part(plan[i], first), part(plan[j], second))
 
   spec verdicts = grandfathered.validate_entries(blocks, raster, splits, plan, cleared)
@@ -381,7 +381,7 @@ pub proof fn no_rejection_hides_a_working_entry(
   claim any fault in faults {
     fault is :overlaps(named)
       and named.position < plan.size
-      and is_working(plan[named.position])
+      and is_on_air(plan[named.position])
       and stands_for(
         part(plan[named.position], named.half else :transmit),
         part(plan[i], first),
@@ -389,11 +389,11 @@ pub proof fn no_rejection_hides_a_working_entry(
       )
   }
 
-  // The working entry's band keeps the proposal out, so the right neighbor is named on that side.
+  // The band that's on the air keeps the proposal out, so the right neighbor is named on that side.
   spec half: Direction? = if plan[i] is :pair(_) { some(first) } else { none }
   spec ahead = mixed_rules.ahead_of(plan, verdicts, j)
   prove mixed_rules.band_at(plan, i, half) is some(band)
-    and mixed_rules.is_in_use(plan, band)
+    and mixed_rules.is_band_on_air(plan, band)
     and mixed_rules.keeps_out(plan, ahead, proposal, band)
 
   prove mixed_rules.has_neighbor_faults(plan, ahead, proposal, faults)
@@ -431,7 +431,7 @@ spec fn part(entry: Entry, direction: Direction) -> Channel {
   }
 }
 
-spec fn is_working(entry: Entry) -> Bool {
+spec fn is_on_air(entry: Entry) -> Bool {
   entry is :single(Channel { on_air: true, .. }) | :pair(Pair { on_air: true, .. })
 }
 

@@ -247,8 +247,8 @@ pub spec fn has_neighbor_faults(
 }
 
 // Whether a neighbor keeps out the channel at `position`, and is the one to name on its side. If
-// that's a proposal on top of any marked channels there, it's the one of those that comes first.
-// Otherwise no other channel that's ahead is between them.
+// that's a proposal on top of any channels on the air there, it's the one of those that comes
+// first. Otherwise no other channel that's ahead is between them.
 pub spec fn is_in_the_way(
   plan: [Channel],
   decided: [Verdict],
@@ -273,7 +273,8 @@ pub spec fn is_in_the_way(
     })
 }
 
-// Of two marked channels on one side of a proposal, whether to name the one at `a` rather than `b`.
+// Of two channels on the air on one side of a proposal, whether to name the one at `a` rather than
+// `b`.
 spec fn comes_first(plan: [Channel], a: Int, b: Int, proposal: Channel) -> Bool {
   require 0 <= a < plan.size, 0 <= b < plan.size
 

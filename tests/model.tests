@@ -111,18 +111,18 @@ fn owner_of(position: Size, half: Direction?, channel: Channel) -> Owner {
   Owner { neighbor: Neighbor { position, name: channel.name, half }, center: channel.center }
 }
 
-// A marked channel or half, with all the half hertz that it needs, in order.
-data Working { owner: Owner, slivers: List<Int> }
+// A channel or half that's on the air, with all the half hertz that it needs, in order.
+data OnAir { owner: Owner, slivers: List<Int> }
 
-// `owners` has the accepted channel or half that takes up each half hertz. `working` has the marked
-// ones that keep this channel out, in the order that breaks a tie.
-fn neighbor_faults(owners: Map<Int, Owner>, working: [Working], channel: Channel) -> List<Fault> {
+// `owners` has the accepted channel or half that takes up each half hertz. `on_air` has those on
+// the air that keep this channel out, in the order that breaks a tie.
+fn neighbor_faults(owners: Map<Int, Owner>, on_air: [OnAir], channel: Channel) -> List<Fault> {
   slivers = needed(channel)
   met = slivers.keys().sorted().filter_map(sliver => owners.get(sliver))
   below = met.last_where(owner => owner.center <= channel.center)
   above = met.first_where(owner => owner.center > channel.center)
 
-  heard = working.filter(each => each.slivers.any(sliver => slivers.has(sliver)))
+  heard = on_air.filter(each => each.slivers.any(sliver => slivers.has(sliver)))
   heard_below = heard.filter(each => each.owner.center <= channel.center)
   heard_above = heard.filter(each => each.owner.center > channel.center)
   ends_highest = heard_below.max_by(each => each.slivers[each.slivers.size - 1])?.owner
@@ -133,10 +133,10 @@ fn neighbor_faults(owners: Map<Int, Owner>, working: [Working], channel: Channel
   )
 }
 
-fn working_channels(plan: [Entry]) -> List<Working> {
-  var working = List<Working>()
+fn channels_on_air(plan: [Entry]) -> List<OnAir> {
+  var on_air = List<OnAir>()
   for position, entry in plan {
-    if not is_marked(entry) { continue }
+    if not is_on_air(entry) { continue }
     parts: List<(Direction?, Channel)> = match entry {
       :single(channel) => [(none, channel)]
       :pair(pair) => [
@@ -147,11 +147,11 @@ fn working_channels(plan: [Entry]) -> List<Working> {
 
     for (half, channel) in parts {
       slivers = needed(channel).keys().sorted()
-      working.push(Working { owner: owner_of(position, half, channel), slivers })
+      on_air.push(OnAir { owner: owner_of(position, half, channel), slivers })
     }
   }
 
-  working
+  on_air
 }
 
 fn channel_faults(
@@ -159,14 +159,14 @@ fn channel_faults(
   raster: Raster,
   cleared: [Clearance],
   owners: Map<Int, Owner>,
-  working: [Working],
+  on_air: [OnAir],
   channel: Channel,
 ) -> List<Fault> {
   is_cleared = cleared.any(each => each.name == channel.name and each.center == channel.center)
   var faults = List<Fault>()
   if not is_cleared { faults.append(raster_faults(blocks, raster, channel)) }
   if not masked(channel).has_all(needed(channel)) { faults.push(:mask_too_narrow) }
-  faults + edge_faults(blocks, channel) + neighbor_faults(owners, working, channel)
+  faults + edge_faults(blocks, channel) + neighbor_faults(owners, on_air, channel)
 }
 
 fn occupy(edit owners: Map<Int, Owner>, position: Size, half: Direction?, channel: Channel) {
@@ -182,7 +182,7 @@ fn model(blocks: [Block], raster: Raster, plan: [Channel], cleared: [Clearance])
     })
 }
 
-fn is_marked(entry: Entry) -> Bool {
+fn is_on_air(entry: Entry) -> Bool {
   entry is :single(Channel { on_air: true, .. }) | :pair(Pair { on_air: true, .. })
 }
 
@@ -197,13 +197,13 @@ fn entries_model(
   cleared: [Clearance],
 ) -> List<EntryVerdict> {
   var owners = Map<Int, Owner>(), verdicts = Map<Int, EntryVerdict>()
-  all_working = working_channels(plan)
+  all_on_air = channels_on_air(plan)
   numbered = List.filled_by(plan.size, position => (position, plan[position]))
-  for (position, entry) in numbered.sorted_by(((_, entry)) => not is_marked(entry)) {
-    working = if is_marked(entry) { all_working[..0] } else { all_working[..] }
+  for (position, entry) in numbered.sorted_by(((_, entry)) => not is_on_air(entry)) {
+    on_air = if is_on_air(entry) { all_on_air[..0] } else { all_on_air[..] }
     match entry {
       :single(channel) => {
-        faults = channel_faults(blocks, raster, cleared, owners, working, channel)
+        faults = channel_faults(blocks, raster, cleared, owners, on_air, channel)
         if faults.is_empty() {
           occupy(edit owners, position, none, channel)
           verdicts[position] = :accepted
@@ -216,8 +216,8 @@ fn entries_model(
         receive = channel_of(pair.name, pair.receive)
         split = max(transmit.center, receive.center) - min(transmit.center, receive.center)
         faults = PairFaults {
-          transmit: channel_faults(blocks, raster, cleared, owners, working, transmit),
-          receive: channel_faults(blocks, raster, cleared, owners, working, receive),
+          transmit: channel_faults(blocks, raster, cleared, owners, on_air, transmit),
+          receive: channel_faults(blocks, raster, cleared, owners, on_air, receive),
           bad_split: if splits.any(allowed => allowed == split) { none } else { some(split) },
           halves_overlap: needed(transmit).has_any(needed(receive)),
         }
@@ -425,6 +425,6 @@ test "an entry that's on the air is told the same as if there were no proposals"
     if rival.on_air { told.push("{verdicts[position]}") }
   }
 
-  without_proposals = validate_entries([roomy], raster, any_split, plan.filter(is_marked))
+  without_proposals = validate_entries([roomy], raster, any_split, plan.filter(is_on_air))
   expect told == without_proposals.map(verdict => "{verdict}")
 }

@@ -56,7 +56,7 @@ test "a proposed pair that loses one half to a later entry keeps nobody out with
   expect printed_entries(plan) == ["rejected: receive half: {overlap} Link", "accepted", "accepted"]
 }
 
-test "a clearance isn't a mark" {
+test "a clearance doesn't put a channel on the air" {
   plan = [named("Mill", 442_055_000), named("Ridge", 442_050_000, on_air: true)]
   cleared = [Clearance { name: "Mill", center: 442_055_000 }]
   expect printed(plan, cleared) == ["rejected: {overlap} Ridge", "accepted"]
@@ -70,18 +70,18 @@ test "a pair that's cleared and on the air keeps its place" {
 
 // An entry that's on the air is excused nothing, but it keeps proposals out even if it's rejected.
 
-test "a mark isn't a clearance" {
+test "being on the air isn't a clearance" {
   expect validate(duplex_blocks, duplex_raster, [named("Mill", 442_055_000, on_air: true)])
     == [:rejected([:off_raster(5_000)])]
 }
 
-test "a marked channel that's rejected for the raster keeps a proposal out" {
+test "a channel on the air that's rejected for the raster keeps a proposal out" {
   expect printed([new, mill]) == ["rejected: {overlap} Mill", off_raster]
   expect validate(duplex_blocks, duplex_raster, [new, mill])[0]
     == :rejected([:overlaps(Neighbor { position: 1, name: "Mill" })])
 }
 
-test "a mark excuses no split, and a marked pair that's rejected for one keeps a proposal out" {
+test "a pair on the air is rejected for a bad split, and still keeps a proposal out" {
   plan = [single("New", 442_025_000), pair("Odd", 442_025_000, 447_050_000, on_air: true)]
   expect printed_entries(plan) == [
     "rejected: {overlap} Odd's transmit half",
@@ -102,7 +102,7 @@ test "a channel that's on the air outside every block keeps a proposal out" {
   ]
 }
 
-test "a marked pair that's rejected keeps out a proposal, but not a marked entry" {
+test "a rejected pair on the air keeps out a proposal, but not another entry on the air" {
   link = single("Link", 447_025_000, on_air: true)
   quarry = pair("Quarry", 442_025_000, 447_025_000, on_air: true)
   talk = single("Talk", 442_025_000)
@@ -117,7 +117,7 @@ test "a marked pair that's rejected keeps out a proposal, but not a marked entry
     == ["accepted", lost, "accepted"]
 }
 
-test "a marked pair that loses to an earlier marked entry keeps out a proposal that's listed first" {
+test "a pair on the air that loses to an earlier entry keeps out a proposal that's listed first" {
   plan = [
     single("Talk", 442_025_000),
     single("Link", 447_025_000, on_air: true),
@@ -131,13 +131,13 @@ test "a marked pair that loses to an earlier marked entry keeps out a proposal t
   ]
 }
 
-test "a marked channel that loses to a cleared one keeps a proposal out" {
+test "a channel on the air that loses to a cleared one keeps a proposal out" {
   plan = [mill, named("Ridge", 442_050_000, on_air: true), named("New", 442_037_500, 16_000)]
   expect printed(plan, [Clearance { name: "Mill", center: 442_055_000 }])
     == ["accepted", "rejected: {overlap} Mill", "rejected: {overlap} Ridge"]
 }
 
-test "a proposal may touch a marked channel that's rejected, but not overlap it by half a hertz" {
+test "a proposal may touch a rejected channel on the air, but not overlap it by half a hertz" {
   center = each(442_062_500, 442_037_500)
   unmasked = Channel { ..channel(center, 11_250, 5_000), name: "Mill", on_air: true }
   too_narrow = "rejected: its mask doesn't cover its necessary bandwidth"
@@ -146,7 +146,7 @@ test "a proposal may touch a marked channel that's rejected, but not overlap it 
     == [too_narrow, "rejected: {overlap} Mill"]
 }
 
-test "a proposed pair that loses a half to a rejected marked channel keeps nobody out" {
+test "a proposed pair that loses a half to a rejected channel on the air keeps nobody out" {
   plan = [
     pair("Hill", 442_050_000, 447_050_000),
     single("Mill", 447_055_000, on_air: true),
@@ -182,16 +182,16 @@ test "a proposal is told of later pairs by their positions in the list, the lowe
   ]))
 }
 
-test "a proposal is told of a marked channel, and not of a nearer proposal" {
+test "a proposal is told of a channel on the air, and not of a nearer proposal" {
   expect printed([near, ridge, sprawling]) == ["accepted", "accepted", "rejected: {overlap} Ridge"]
 }
 
-test "a side that no marked channel overlaps names the nearest earlier proposal" {
+test "a side that no channel on the air overlaps names the nearest earlier proposal" {
   plan = [near, ridge, named("Far", 442_075_000), sprawling, named("Later", 442_062_500)]
   expect printed(plan)[3..] == ["rejected: {overlap} Ridge; {overlap} Far", "accepted"]
 }
 
-test "below, the marked channel that ends highest is named, and a tie goes to the earlier" {
+test "below, the channel on the air that ends highest is named, and a tie goes to the earlier" {
   plan = [
     named("Narrow", each(442_045_000, 442_043_000), 2_000, on_air: true),
     named("Broad", 442_036_000, 24_000, on_air: true),
@@ -202,7 +202,7 @@ test "below, the marked channel that ends highest is named, and a tie goes to th
   expect printed(plan)[3] == "rejected: {overlap} Broad"
 }
 
-test "above, the marked channel that begins lowest is named, even over an accepted one" {
+test "above, the channel on the air that begins lowest is named, even over an accepted one" {
   plan = [
     named("Good", 442_062_500, 14_000, on_air: true),
     named("Broad", 442_064_000, 24_000, on_air: true),
@@ -214,12 +214,12 @@ test "above, the marked channel that begins lowest is named, even over an accept
   expect printed(plan)[3] == "rejected: {overlap} Broad"
 }
 
-test "a marked channel that has the same center counts as below" {
+test "a channel on the air that has the same center counts as below" {
   plan = [new, mill, named("Same", 442_050_000, 2_000, on_air: true)]
   expect printed(plan)[0] == "rejected: {overlap} Same; {overlap} Mill"
 }
 
-test "of a marked pair's halves that tie, the transmit half is named" {
+test "of two halves on the air that tie, the transmit half is named" {
   center = each(442_045_000, 442_055_000)
   expect printed_entries([Entry.single(new), pair("Loop", center, center, on_air: true)])[0]
     == "rejected: {overlap} Loop's transmit half"

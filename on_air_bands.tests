@@ -22,11 +22,11 @@ test "on each side, the band that's found is the one that a search of them all f
   met = bands.filter(other => 2 * (other.center - band.center).abs() < other.width + band.width)
   below = met.filter(other => other.center <= band.center)
   above = met.filter(other => other.center > band.center)
-  marked = Marked.of(bands)
-  expect marked.clash(:lower, band)
+  on_air = OnAirBands.of(bands)
+  expect on_air.clash(:lower, band)
     == below.min_by(b => (-(2 * b.center + b.width), b.position, b.half == :receive))
 
-  expect marked.clash(:upper, band)
+  expect on_air.clash(:upper, band)
     == above.min_by(b => (2 * b.center - b.width, b.position, b.half == :receive))
 }
 
@@ -34,8 +34,8 @@ test "the highest and widest bands are compared exactly" {
   top = Int.max_value()
   narrower = Band { position: 0, name: "", center: top, width: top - 1 }
   widest = Band { ..narrower, position: 1, width: top }
-  marked = Marked.of([narrower, widest])
-  expect marked.clash(:lower, Band { ..narrower, width: 1 }) == widest
-  expect marked.clash(:upper, Band { ..narrower, center: 1, width: top }) == widest
-  expect marked.clash(:upper, Band { ..narrower, center: 0, width: top }) is none
+  on_air = OnAirBands.of([narrower, widest])
+  expect on_air.clash(:lower, Band { ..narrower, width: 1 }) == widest
+  expect on_air.clash(:upper, Band { ..narrower, center: 1, width: top }) == widest
+  expect on_air.clash(:upper, Band { ..narrower, center: 0, width: top }) is none
 }

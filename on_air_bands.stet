@@ -1,4 +1,4 @@
-// The necessary bandwidths of the entries that are marked as on the air, whatever their verdicts.
+// The necessary bandwidths of the entries that are on the air, whatever their verdicts.
 // Unlike accepted ones they may overlap each other, so the nearest needn't be the one in the way.
 
 import ./bands { Band, overlaps, share_spectrum, side_of }
@@ -8,7 +8,7 @@ import ./licenses { Side }
 // `centers` has each band's center, in order. `lower[i]` is the band that reaches highest of those
 // up to `i`, and `upper[i]` is the one that reaches lowest of those from `i` on. The centers are
 // kept apart since that makes a search of a large plan faster.
-pub type Marked {
+pub type OnAirBands {
   centers: List<Hertz>,
   lower: List<Band>,
   upper: List<Band>,
@@ -22,7 +22,7 @@ pub type Marked {
   claim every i in 0..@bands.size { leads(:lower, @bands, 0, i + 1, @lower[i]) }
   claim every i in 0..@bands.size { leads(:upper, @bands, i, @bands.size, @upper[i]) }
 
-pub fn Marked.of(take bands: List<Band>) -> Marked {
+pub fn OnAirBands.of(take bands: List<Band>) -> OnAirBands {
   claim every band: Band { result.has(band) == (old bands).has(band) }
 
   bands.sort_by_int(band => band.center)
@@ -43,12 +43,12 @@ pub fn Marked.of(take bands: List<Band>) -> Marked {
     if beats(:upper, upper[i], bands[i - 1]) { upper[i - 1] = upper[i] }
   }
 
-  Marked { centers, lower, upper, bands: proof_only(bands) }
+  OnAirBands { centers, lower, upper, bands: proof_only(bands) }
 }
 
 // Of the bands on one side of `band` that overlap it, returns the one that reaches farthest in.
 // If that one doesn't overlap it, no other on its side does.
-pub fn Marked.clash(self, side: Side, band: Band) -> Band? {
+pub fn OnAirBands.clash(self, side: Side, band: Band) -> Band? {
   claim if result is some(named) {
     @has(named) and share_spectrum(band, named) and side_of(named, band) == side
   }
@@ -78,7 +78,7 @@ fn extent(side: Side, band: Band) -> i128 {
   if side is :lower { band.width + center } else { band.width - center }
 }
 
-pub spec fn Marked.has(self, band: Band) -> Bool { @bands.has(band) }
+pub spec fn OnAirBands.has(self, band: Band) -> Bool { @bands.has(band) }
 
 // Whether `leader` is one of the bands from `start` up to `end`, and none of those beats it.
 spec fn leads(side: Side, bands: [Band], start: Int, end: Int, leader: Band) -> Bool {

@@ -1,5 +1,5 @@
-// Validates a very large plan whose marked channels all overlap each other. A search that visited
-// each one that overlaps a proposal would take some ten billion steps.
+// Validates a very large plan whose channels on the air all overlap each other. A search that
+// visited each one that overlaps a proposal would take some ten billion steps.
 
 import bandplan { Block, Channel, Entry, Mask, Raster, Step }
 import random
@@ -15,7 +15,7 @@ fn main() -> u8 {
   raster = Raster { origin: 0, spacing }
   mask = Mask.symmetric([Step { reach: wide, attenuation_db: 60.0 }])
 
-  // Each marked channel covers every proposal. The first reaches highest, and the last lowest.
+  // Each channel on the air covers every proposal. The first reaches highest, and the last lowest.
   var plan = List<Channel>()
   for slot in 0..=count {
     center = lowest + 2 * slot * spacing
