@@ -1,29 +1,23 @@
 // The faults that a channel has by itself, whatever else is in the plan.
 
 import ./channels { Channel, mask_covers_bandwidth, reach }
-import ./licenses { Block, Edge, best_block, find_holder, fits_on_a_raster }
+import ./licenses { Block, Edge, Licenses, best_block, find_holder, fits_on_a_raster }
 import ./rasters { Raster }
 import ./rules
 import ./verdicts { Fault }
 
-// Returns a channel's faults, leaving aside its neighbors. `rasters_vary` only saves a search.
-pub fn own_faults(
-  blocks: [Block],
-  raster: Raster,
-  rasters_vary: Bool,
-  is_excused: Bool,
-  channel: Channel,
-) -> List<Fault> {
-  proved require rasters_vary == any block in blocks { block.raster is not none }
-
-  claim result.is_empty() == rules.passes_alone(blocks, raster, is_excused, channel)
+// Returns a channel's faults, leaving aside its neighbors.
+pub fn own_faults(licensed: Licenses, is_excused: Bool, channel: Channel) -> List<Fault> {
+  claim result.is_empty()
+    == rules.passes_alone(licensed.blocks, licensed.raster, is_excused, channel)
   claim every fault in result {
-    rules.is_own_fault(blocks, raster, is_excused, channel, fault)
+    rules.is_own_fault(licensed.blocks, licensed.raster, is_excused, channel, fault)
   }
 
-  claim rules.has_own_faults(blocks, raster, is_excused, channel, result)
+  claim rules.has_own_faults(licensed.blocks, licensed.raster, is_excused, channel, result)
   claim rules.are_own_faults_in_order(result)
 
+  Licenses { blocks, raster, rasters_vary } = licensed
   if find_holder(blocks, channel) is some(first) {
     if is_excused or (rasters_vary and fits_on_a_raster(blocks[first..], raster, channel)) {
       return mask_faults(channel)

@@ -101,7 +101,7 @@ fn decide(blocks: [Block], raster: Raster, cleared: [Clearance], plan: [Channel]
   claim every i in 0..plan.size { rules.is_complete(blocks, raster, cleared, plan, result, i) }
 
   excused = Set.of(cleared)
-  rasters_vary = blocks.any(block => block.raster is not none)
+  licensed = licenses.Licenses.new(blocks, raster)
   on_air = OnAirBands.of(bands_on_air(plan))
   var occupied = Occupancy.new()
 
@@ -139,7 +139,7 @@ fn decide(blocks: [Block], raster: Raster, cleared: [Clearance], plan: [Channel]
     band = channel_band(position, channel)
     is_excused = excused.has(Clearance { name: channel.name, center: channel.center })
     prove is_excused == rules.is_cleared(cleared, channel)
-    var faults = own_faults(blocks, raster, rasters_vary, is_excused, channel)
+    var faults = own_faults(licensed, is_excused, channel)
     prove rules.is_in_order(plan, position, faults)
 
     clashes = neighbors.clashes(on_air, occupied, channel.on_air, band)

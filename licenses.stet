@@ -7,6 +7,19 @@ import ./rasters { Raster }
 // raster of its own uses the plan's.
 pub data Block { name: Text, low: Hertz, high: Hertz, raster: Raster? = none } where low < high
 
+// A plan's blocks, and the raster of those that have none of their own. Unless `rasters_vary`, a
+// channel that's off one block's raster is off them all, so the rest needn't be searched.
+pub type Licenses {
+  pub readonly blocks: [Block],
+  pub readonly raster: Raster,
+  pub readonly rasters_vary: Bool,
+}
+  claim @rasters_vary == any block in @blocks { block.raster is not none }
+
+pub fn Licenses.new(blocks: [Block], raster: Raster) -> Licenses {
+  Licenses { blocks, raster, rasters_vary: blocks.any(block => block.raster is not none) }
+}
+
 pub type Side = lower | upper
 
 pub data Edge { block: Block, side: Side }

@@ -3,7 +3,7 @@
 import ./alone { own_faults }
 import ./bands { Band, channel_band, half_band, overlap_fault, overlaps, share_spectrum }
 import ./channels { Channel, Width }
-import ./licenses { Block }
+import ./licenses { Block, Licenses }
 import ./mixed_rules
 import ./neighbors
 import ./occupancy { Occupancy }
@@ -16,9 +16,7 @@ import ./verdicts { EntryVerdict, Fault, PairFaults }
 
 // What every entry of a plan is judged by.
 type Terms {
-  blocks: [Block],
-  raster: Raster,
-  rasters_vary: Bool,
+  licensed: Licenses,
   allowed: Set<Width>,
   excused: Set<Clearance>,
   on_air: OnAirBands,
@@ -26,7 +24,6 @@ type Terms {
   splits: ProofOnly<List<Width>>,
   cleared: ProofOnly<List<Clearance>>,
 }
-  claim @rasters_vary == any block in @blocks { block.raster is not none }
   claim every split: Width { @allowed.has(split) == @splits.has(split) }
   claim every clearance: Clearance { @excused.has(clearance) == @cleared.has(clearance) }
 
@@ -46,11 +43,8 @@ pub fn decide(
     mixed_rules.is_right(blocks, raster, splits, cleared, plan, result, i)
   }
 
-  rasters_vary = blocks.any(block => block.raster is not none)
   terms = Terms {
-    blocks,
-    raster,
-    rasters_vary,
+    licensed: Licenses.new(blocks, raster),
     allowed: Set.of(splits),
     excused: Set.of(cleared),
     on_air: OnAirBands.of(bands_on_air(plan)),
@@ -119,7 +113,7 @@ fn bands_on_air(plan: [Entry]) -> List<Band> {
 fn Progress.judge_single(self, terms: Terms, plan: [Entry], channel: Channel) -> EntryVerdict {
   proved require @follows(plan), terms.has_bands_on_air_of(plan)
   claim mixed_rules.is_right_for_single(
-    terms.blocks, terms.raster, terms.cleared, plan, @decided, channel, result,
+    terms.licensed.blocks, terms.licensed.raster, terms.cleared, plan, @decided, channel, result,
   )
 
   faults = @channel_faults(terms, plan, channel)
@@ -129,7 +123,8 @@ fn Progress.judge_single(self, terms: Terms, plan: [Entry], channel: Channel) ->
 fn Progress.judge_pair(self, terms: Terms, plan: [Entry], pair: Pair) -> EntryVerdict {
   proved require @follows(plan), terms.has_bands_on_air_of(plan)
   claim mixed_rules.is_right_for_pair(
-    terms.blocks, terms.raster, terms.splits, terms.cleared, plan, @decided, pair, result,
+    terms.licensed.blocks, terms.licensed.raster, terms.splits, terms.cleared, plan, @decided, pair,
+    result,
   )
 
   transmit = @channel_faults(terms, plan, as_channel(pair, pair.transmit))
@@ -150,12 +145,12 @@ fn Progress.judge_pair(self, terms: Terms, plan: [Entry], pair: Pair) -> EntryVe
 fn Progress.channel_faults(self, terms: Terms, plan: [Entry], channel: Channel) -> List<Fault> {
   proved require @follows(plan), terms.has_bands_on_air_of(plan)
   claim mixed_rules.are_its_faults(
-    terms.blocks, terms.raster, terms.cleared, plan, @decided, channel, result,
+    terms.licensed.blocks, terms.licensed.raster, terms.cleared, plan, @decided, channel, result,
   )
 
   is_excused = terms.excused.has(Clearance { name: channel.name, center: channel.center })
   prove is_excused == rules.is_cleared(terms.cleared, channel)
-  var faults = own_faults(terms.blocks, terms.raster, terms.rasters_vary, is_excused, channel)
+  var faults = own_faults(terms.licensed, is_excused, channel)
   band = channel_band(@position, channel)
   clashes = neighbors.clashes(terms.on_air, @occupied, channel.on_air, band)
   faults.append(clashes.map(other => overlap_fault(other)))
