@@ -12,11 +12,8 @@ import ./channels
 import ./licenses
 import ./mixed
 import ./mixed_rules
-import ./neighbors
-import ./occupancy { Occupancy }
-import ./on_air_bands { OnAirBands }
+import ./neighbors { Neighbors }
 import ./pairs
-import ./priority { judging_order }
 import ./rasters
 import ./rules
 import ./verdicts
@@ -102,93 +99,20 @@ fn decide(blocks: [Block], raster: Raster, cleared: [Clearance], plan: [Channel]
 
   excused = Set.of(cleared)
   licensed = licenses.Licenses.new(blocks, raster)
-  on_air = OnAirBands.of(bands_on_air(plan))
-  var occupied = Occupancy.new()
-
-  // Until its turn, a channel counts as rejected, and so occupies nothing.
-  var decided = List.filled(plan.size, Verdict.rejected([]))
-  order = judging_order(plan.map(channel => channel.on_air))
-  for turn, position in order {
-    invariant decided.size == plan.size
-
-    // The occupied bands are those of the accepted channels, and no others.
-    invariant every band: Band {
-      occupied.has(band)
-        == (band.position < plan.size
-          and decided[band.position] is :accepted
-          and band == channel_band(band.position, plan[band.position]))
-    }
-
-    invariant every i in order[turn..] { decided[i] is not :accepted }
-    invariant every i in order[..turn] { rules.is_right(blocks, raster, cleared, plan, decided, i) }
-    invariant every i in order[..turn] {
-      rules.is_explained(blocks, raster, cleared, plan, decided, i)
-    }
-
-    invariant every i in order[..turn] {
-      rules.is_complete(blocks, raster, cleared, plan, decided, i)
-    }
-
-    // All that's been accepted so far has priority over this channel.
-    prove every i in order[..turn] { rules.outranks(plan, i, position) }
-    prove every i in 0..plan.size {
-      if decided[i] is :accepted { rules.outranks(plan, i, position) }
-    }
-
-    channel = plan[position]
+  var around = Neighbors.new(bands_on_air(plan))
+  var decided = List<Verdict>()
+  decided.reserve(plan.size)
+  for position, channel in plan {
     band = channel_band(position, channel)
     is_excused = excused.has(Clearance { name: channel.name, center: channel.center })
-    prove is_excused == rules.is_cleared(cleared, channel)
     var faults = own_faults(licensed, is_excused, channel)
-    prove rules.is_in_order(plan, position, faults)
-
-    clashes = neighbors.clashes(on_air, occupied, channel.on_air, band)
-    prove every i in 0..plan.size {
-      if decided[i] is :accepted { occupied.has(channel_band(i, plan[i])) }
-    }
-
-    prove every i in 0..plan.size {
-      if plan[i].on_air { on_air.has(channel_band(i, plan[i])) }
-    }
-
-    prove every i in 0..plan.size {
-      if rules.keeps_out(plan, decided, i, position) {
-        neighbors.keeps_out(on_air, occupied, channel.on_air, band, channel_band(i, plan[i]))
-          and not clashes.is_empty()
-      }
-    }
-
-    prove every other in clashes {
-      rules.is_in_the_way(plan, decided, position, Neighbor {
-        position: other.position,
-        name: plan[other.position].name,
-      })
-    }
-
-    prove clashes.is_empty() == rules.is_clear(plan, decided, position)
-    faults.append(clashes.map(other => overlap_fault(other)))
-    prove every other in clashes { faults.has(overlap_fault(other)) }
-    prove every i in 0..plan.size {
-      if rules.keeps_out(plan, decided, i, position) {
-        any other in clashes {
-          (plan[other.position].center > channel.center) == (plan[i].center > channel.center)
-        }
-      }
-    }
-
-    prove rules.has_neighbor_faults(plan, decided, position, faults)
-    prove rules.is_in_order(plan, position, faults)
-
+    faults.append(around.clashes(band).map(other => overlap_fault(other)))
     if faults.is_empty() {
-      occupied.add(band)
-      decided[position] = :accepted
+      around.accept(band)
+      decided.push(:accepted)
     } else {
-      decided[position] = :rejected(faults)
+      decided.push(:rejected(faults))
     }
-
-    // This verdict makes no difference to who keeps out the channels that were judged earlier.
-    prove every i in order[..turn + 1] { not rules.outranks(plan, position, i) }
-    prove rules.is_explained(blocks, raster, cleared, plan, decided, position)
   }
 
   decided

@@ -8,15 +8,35 @@ import ./verdicts { Fault, Neighbor }
 // The necessary bandwidth of the channel that's at `position` in the plan, or of one half of the
 // pair that's there. It has the entry's name, since looking that up in the plan would take a guard
 // that only claims can prove (test/built_on.sh).
-pub data Band { position: Size, name: Str, half: Direction? = none, center: Hertz, width: Width }
+pub data Band {
+  position: Size,
+  name: Str,
+  half: Direction? = none,
+  center: Hertz,
+  width: Width,
+  on_air: Bool = false,
+}
 
 pub fn channel_band(position: Size, channel: Channel) -> Band {
-  Band { position, name: channel.name, center: channel.center, width: channel.bandwidth }
+  Band {
+    position,
+    name: channel.name,
+    center: channel.center,
+    width: channel.bandwidth,
+    on_air: channel.on_air,
+  }
 }
 
 pub fn half_band(position: Size, pair: Pair, direction: Direction) -> Band {
   half = if direction is :transmit { pair.transmit } else { pair.receive }
-  Band { position, name: pair.name, half: direction, center: half.center, width: half.bandwidth }
+  Band {
+    position,
+    name: pair.name,
+    half: direction,
+    center: half.center,
+    width: half.bandwidth,
+    on_air: pair.on_air,
+  }
 }
 
 pub fn overlap_fault(band: Band) -> Fault {

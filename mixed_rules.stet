@@ -247,14 +247,28 @@ pub spec fn band_at(plan: [Entry], position: Size, half: Direction?) -> Band? {
   if position >= plan.size { return none }
   match plan[position] {
     :single(channel) => if half is none {
-      Band { position, name: channel.name, half, center: channel.center, width: channel.bandwidth }
+      Band {
+        position,
+        name: channel.name,
+        half,
+        center: channel.center,
+        width: channel.bandwidth,
+        on_air: channel.on_air,
+      }
     } else {
       none
     }
     :pair(pair) => {
       direction = half else return none
       chosen = if direction is :transmit { pair.transmit } else { pair.receive }
-      Band { position, name: pair.name, half, center: chosen.center, width: chosen.bandwidth }
+      Band {
+        position,
+        name: pair.name,
+        half,
+        center: chosen.center,
+        width: chosen.bandwidth,
+        on_air: pair.on_air,
+      }
     }
   }
 }
