@@ -6,22 +6,14 @@ must be proved
 must only panic explicitly
 must terminate
 
-import ./alone { own_faults }
-import ./bands { Band, channel_band, overlap_fault }
 import ./channels
+import ./judging
 import ./licenses
-import ./mixed
 import ./mixed_rules
-import ./neighbors { Neighbors }
 import ./pairs
 import ./rasters
 import ./rules
 import ./verdicts
-
-// `decide` can excuse any channel from the raster. With another way to reach it, a program could do
-// that without using the opt-out, and a ban wouldn't stop it. grandfathered.stet has the same claim
-// for `mixed.decide`.
-claim never uses decide except [validate, validate_grandfathered]
 
 pub type Hertz = channels.Hertz
 pub type Width = channels.Width
@@ -54,7 +46,7 @@ pub fn validate(blocks: [Block], raster: Raster, plan: [Channel]) -> List<Verdic
   claim every i in 0..plan.size { rules.is_explained(blocks, raster, [], plan, result, i) }
   claim every i in 0..plan.size { rules.is_complete(blocks, raster, [], plan, result, i) }
 
-  decide(blocks, raster, [], plan)
+  judging.decide(blocks, raster, [], [], plan)
 }
 
 // Like `validate`, but excuses from the raster each channel whose name and center are in `cleared`.
@@ -72,7 +64,7 @@ pub restricted fn validate_grandfathered(
   claim every i in 0..plan.size { rules.is_explained(blocks, raster, cleared, plan, result, i) }
   claim every i in 0..plan.size { rules.is_complete(blocks, raster, cleared, plan, result, i) }
 
-  decide(blocks, raster, cleared, plan)
+  judging.decide(blocks, raster, [], cleared, plan)
 }
 
 // Like `validate`, for a plan that mixes single channels and pairs. A pair is accepted whole or not
@@ -88,48 +80,5 @@ pub fn validate_entries(
     mixed_rules.is_right(blocks, raster, splits, [], plan, result, i)
   }
 
-  mixed.decide(blocks, raster, splits, [], plan)
-}
-
-fn decide(blocks: [Block], raster: Raster, cleared: [Clearance], plan: [Channel]) -> List<Verdict> {
-  claim result.size == plan.size
-  claim every i in 0..plan.size { rules.is_right(blocks, raster, cleared, plan, result, i) }
-  claim every i in 0..plan.size { rules.is_explained(blocks, raster, cleared, plan, result, i) }
-  claim every i in 0..plan.size { rules.is_complete(blocks, raster, cleared, plan, result, i) }
-
-  excused = Set.of(cleared)
-  licensed = licenses.Licenses.new(blocks, raster)
-  var around = Neighbors.new(bands_on_air(plan))
-  var decided = List<Verdict>()
-  decided.reserve(plan.size)
-  for position, channel in plan {
-    band = channel_band(position, channel)
-    is_excused = excused.has(Clearance { name: channel.name, center: channel.center })
-    var faults = own_faults(licensed, is_excused, channel)
-    faults.append(around.clashes(band).map(other => overlap_fault(other)))
-    if faults.is_empty() {
-      around.accept(band)
-      decided.push(:accepted)
-    } else {
-      decided.push(:rejected(faults))
-    }
-  }
-
-  decided
-}
-
-fn bands_on_air(plan: [Channel]) -> List<Band> {
-  claim every band: Band {
-    result.has(band)
-      == (band.position < plan.size
-        and plan[band.position].on_air
-        and band == channel_band(band.position, plan[band.position]))
-  }
-
-  var bands = List<Band>()
-  for position, channel in plan {
-    if channel.on_air { bands.push(channel_band(position, channel)) }
-  }
-
-  bands
+  judging.decide(blocks, raster, splits, [], plan)
 }

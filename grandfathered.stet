@@ -11,11 +11,18 @@ must only panic explicitly
 must terminate
 
 import ./bandplan { Block, Clearance, Entry, EntryVerdict, Raster, Width }
-import ./mixed
+import ./judging
 import ./mixed_rules
 
-// As in bandplan.stet, there mustn't be a way to excuse a channel that a ban wouldn't stop.
-claim never uses mixed.decide except [validate_entries, bandplan.validate_entries]
+// `decide` can excuse any channel from the raster. With another way to reach it, a program could do
+// that without using the opt-out, and a ban wouldn't stop it. The claim is here because it names
+// all four calls, and bandplan.stet mustn't import this module.
+claim never uses judging.decide except [
+  validate_entries,
+  bandplan.validate,
+  bandplan.validate_entries,
+  bandplan.validate_grandfathered,
+]
 
 // Like `bandplan.validate_entries`, but excuses from the raster each single channel whose name and
 // center are in `cleared`, and each half whose center is there under its pair's name. Every other
@@ -36,5 +43,5 @@ pub restricted fn validate_entries(
 
   // This call does no work, but it's what puts this function under the ban (test/ban.sh).
   _ = bandplan.validate_grandfathered([], raster, [], [])
-  mixed.decide(blocks, raster, splits, cleared, plan)
+  judging.decide(blocks, raster, splits, cleared, plan)
 }

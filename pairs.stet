@@ -12,13 +12,6 @@ pub data Pair { name: Text, transmit: Half, receive: Half, on_air: Bool = false 
 
 pub type Entry = single(Channel) | pair(Pair)
 
-pub fn is_on_air(entry: Entry) -> Bool {
-  match entry {
-    :single(channel) => channel.on_air
-    :pair(pair) => pair.on_air
-  }
-}
-
 // A half is judged, and cleared, as a channel that has its pair's name and mark.
 pub fn as_channel(pair: Pair, half: Half) -> Channel {
   Channel {

@@ -1,4 +1,4 @@
-// Decides a plan that mixes single channels and pairs.
+// Judges a plan. All four public calls come here.
 
 import ./alone { own_faults }
 import ./bands { Band, channel_band, half_band, overlap_fault, overlaps }
@@ -6,10 +6,10 @@ import ./channels { Channel, Width }
 import ./licenses { Block, Licenses }
 import ./mixed_rules
 import ./neighbors { Neighbors }
-import ./pairs { Entry, Pair, as_channel, is_on_air }
+import ./pairs { Entry, Pair, as_channel }
 import ./rasters { Clearance, Raster }
 import ./rules
-import ./verdicts { EntryVerdict, Fault, PairFaults }
+import ./verdicts { EntryVerdict, Fault, PairFaults, Verdict }
 
 // What every entry of a plan is judged by.
 type Terms {
@@ -42,16 +42,26 @@ type Progress {
 // Judges the entries in the order of the list. That's enough to give priority to those that are on
 // the air, since their bands are all known from the start, and their verdicts don't affect
 // proposals.
-pub fn decide(
+pub fn decide<Item: Listed>(
   blocks: [Block],
   raster: Raster,
   splits: [Width],
   cleared: [Clearance],
-  plan: [Entry],
-) -> List<EntryVerdict> {
+  plan: [Item],
+) -> List<Item.Verdict> {
+  spec entries = plan.map(item => item.entry())
+
   claim result.size == plan.size
   claim every i in 0..plan.size {
-    mixed_rules.is_right(blocks, raster, splits, cleared, plan, result, i)
+    mixed_rules.is_right(
+      blocks,
+      raster,
+      splits,
+      cleared,
+      entries,
+      result.map(verdict => Item.entry_verdict(verdict)),
+      i,
+    )
   }
 
   terms = Terms {
@@ -64,50 +74,98 @@ pub fn decide(
 
   var progress = Progress {
     neighbors: Neighbors.new(bands_on_air(plan)),
-    plan: proof_only(plan),
+    plan: proof_only(entries),
     earlier: proof_only([]),
   }
 
-  var decided = List<EntryVerdict>()
+  var decided = List<Item.Verdict>()
   decided.reserve(plan.size)
-  for position, entry in plan {
-    decided.push(match entry {
-      :single(channel) => progress.judge_single(terms, position, channel)
-      :pair(pair) => progress.judge_pair(terms, position, pair)
-    })
-  }
+  for position, item in plan { decided.push(item.judge(terms, edit progress, position)) }
 
   decided
 }
 
-fn bands_on_air(plan: [Entry]) -> List<Band> {
-  claim every band: Band { result.has(band) == mixed_rules.is_band_on_air(plan, band) }
+fn bands_on_air<Item: Listed>(plan: [Item]) -> List<Band> {
+  claim every band: Band {
+    result.has(band) == mixed_rules.is_band_on_air(plan.map(item => item.entry()), band)
+  }
 
-  var bands = List<Band>()
-  for position, entry in plan {
-    if not is_on_air(entry) { continue }
-    match entry {
-      :single(channel) => bands.push(channel_band(position, channel))
-      :pair(pair) => {
-        bands.push(half_band(position, pair, :transmit))
-        bands.push(half_band(position, pair, :receive))
+  var found = List<Band>()
+  for position, item in plan { item.add_bands_on_air(position, edit found) }
+  found
+}
+
+// What a plan can be a list of. A plan of channels is judged where it lies, since making an `Entry`
+// of each would copy its name and its mask.
+trait Listed {
+  type Verdict: Owned
+
+  add_bands_on_air(self, position: Size, edit found: List<Band>)
+    from self
+
+  judge(self, terms: Terms, edit progress: Progress, position: Size) -> Self.Verdict
+    from self
+
+  // The rules are stated for entries, so these say what an item and its verdict stand for.
+  spec entry(self) -> Entry
+  spec entry_verdict(verdict: Self.Verdict) -> EntryVerdict
+}
+
+Channel is Listed {
+  fn add_bands_on_air(self, position: Size, edit found: List<Band>) {
+    from self
+
+    if @on_air { found.push(channel_band(position, self)) }
+  }
+
+  fn judge(self, terms: Terms, edit progress: Progress, position: Size) -> Verdict {
+    from self
+
+    progress.judge_single(terms, position, self)
+  }
+
+  spec fn entry(self) -> Entry { :single(self) }
+  spec fn entry_verdict(verdict: Verdict) -> EntryVerdict { as_entry_verdict(verdict) }
+}
+
+Entry is Listed {
+  fn add_bands_on_air(self, position: Size, edit found: List<Band>) {
+    from self
+
+    match self {
+      :single(channel) => channel.add_bands_on_air(position, edit found)
+      :pair(pair) => if pair.on_air {
+        found.push(half_band(position, pair, :transmit))
+        found.push(half_band(position, pair, :receive))
       }
     }
   }
 
-  bands
+  fn judge(self, terms: Terms, edit progress: Progress, position: Size) -> EntryVerdict {
+    from self
+
+    match self {
+      :single(channel) => match take progress.judge_single(terms, position, channel) {
+        :accepted => :accepted
+        :rejected(faults) => :rejected(:single(faults))
+      }
+      :pair(pair) => progress.judge_pair(terms, position, pair)
+    }
+  }
+
+  spec fn entry(self) -> Entry { self }
+  spec fn entry_verdict(verdict: EntryVerdict) -> EntryVerdict { verdict }
 }
 
-fn Progress.judge_single(
-  edit self,
-  terms: Terms,
-  position: Size,
-  channel: Channel,
-) -> EntryVerdict {
+spec fn as_entry_verdict(verdict: Verdict) -> EntryVerdict {
+  if verdict is :rejected(faults) { :rejected(:single(faults)) } else { :accepted }
+}
+
+fn Progress.judge_single(edit self, terms: Terms, position: Size, channel: Channel) -> Verdict {
   from channel
 
   proved require @is_next(position, :single(channel))
-  claim @earlier == old @earlier + [result]
+  claim @earlier == old @earlier + [as_entry_verdict(result)]
   claim mixed_rules.is_right_for_single(
     terms.licensed.blocks,
     terms.licensed.raster,
@@ -115,13 +173,13 @@ fn Progress.judge_single(
     @plan,
     old @earlier,
     channel,
-    result,
+    as_entry_verdict(result),
   )
 
   faults = @channel_faults(terms, position, channel)
   if faults.is_empty() { @neighbors.accept(channel_band(position, channel)) }
-  verdict: EntryVerdict = if faults.is_empty() { :accepted } else { :rejected(:single(faults)) }
-  @earlier = proof_only(@earlier + [verdict])
+  verdict: Verdict = if faults.is_empty() { :accepted } else { :rejected(faults) }
+  @earlier = proof_only(@earlier + [as_entry_verdict(verdict)])
   verdict
 }
 
