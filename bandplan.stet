@@ -9,10 +9,9 @@ must terminate
 import ./channels
 import ./judging
 import ./licenses
-import ./mixed_rules
 import ./pairs
 import ./rasters
-import ./rules
+import ./rules { as_entries, as_entry_verdicts }
 import ./verdicts
 
 pub type Hertz = channels.Hertz
@@ -42,9 +41,9 @@ pub type PairFaults = verdicts.PairFaults
 // rejected.
 pub fn validate(blocks: [Block], raster: Raster, plan: [Channel]) -> List<Verdict> uses nothing {
   claim result.size == plan.size
-  claim every i in 0..plan.size { rules.is_right(blocks, raster, [], plan, result, i) }
-  claim every i in 0..plan.size { rules.is_explained(blocks, raster, [], plan, result, i) }
-  claim every i in 0..plan.size { rules.is_complete(blocks, raster, [], plan, result, i) }
+  claim every i in 0..plan.size {
+    rules.is_right(blocks, raster, [], [], as_entries(plan), as_entry_verdicts(result), i)
+  }
 
   judging.decide(blocks, raster, [], [], plan)
 }
@@ -60,9 +59,9 @@ pub restricted fn validate_grandfathered(
   weakens "A channel that the caller lists as cleared is accepted even if it's off the raster."
 
   claim result.size == plan.size
-  claim every i in 0..plan.size { rules.is_right(blocks, raster, cleared, plan, result, i) }
-  claim every i in 0..plan.size { rules.is_explained(blocks, raster, cleared, plan, result, i) }
-  claim every i in 0..plan.size { rules.is_complete(blocks, raster, cleared, plan, result, i) }
+  claim every i in 0..plan.size {
+    rules.is_right(blocks, raster, [], cleared, as_entries(plan), as_entry_verdicts(result), i)
+  }
 
   judging.decide(blocks, raster, [], cleared, plan)
 }
@@ -76,9 +75,7 @@ pub fn validate_entries(
   plan: [Entry],
 ) -> List<EntryVerdict> uses nothing {
   claim result.size == plan.size
-  claim every i in 0..plan.size {
-    mixed_rules.is_right(blocks, raster, splits, [], plan, result, i)
-  }
+  claim every i in 0..plan.size { rules.is_right(blocks, raster, splits, [], plan, result, i) }
 
   judging.decide(blocks, raster, splits, [], plan)
 }

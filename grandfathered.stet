@@ -12,7 +12,7 @@ must terminate
 
 import ./bandplan { Block, Clearance, Entry, EntryVerdict, Raster, Width }
 import ./judging
-import ./mixed_rules
+import ./rules
 
 // `decide` can excuse any channel from the raster. With another way to reach it, a program could do
 // that without using the opt-out, and a ban wouldn't stop it. The claim is here because it names
@@ -38,7 +38,7 @@ pub restricted fn validate_entries(
 
   claim result.size == plan.size
   claim every i in 0..plan.size {
-    mixed_rules.is_right(blocks, raster, splits, cleared, plan, result, i)
+    rules.is_right(blocks, raster, splits, cleared, plan, result, i)
   }
 
   // This call does no work, but it's what puts this function under the ban (test/ban.sh).

@@ -4,11 +4,10 @@ import ./alone { own_faults }
 import ./bands { Band, channel_band, half_band, overlap_fault, overlaps }
 import ./channels { Channel, Width }
 import ./licenses { Block, Licenses }
-import ./mixed_rules
 import ./neighbors { Neighbors }
 import ./pairs { Entry, Pair, as_channel }
 import ./rasters { Clearance, Raster }
-import ./rules
+import ./rules { as_entry_verdict }
 import ./verdicts { EntryVerdict, Fault, PairFaults, Verdict }
 
 // What every entry of a plan is judged by.
@@ -31,12 +30,12 @@ type Progress {
   earlier: ProofOnly<List<EntryVerdict>>,
 }
   claim every band: Band {
-    @neighbors.has_on_air(band) == mixed_rules.is_band_on_air(@plan, band)
+    @neighbors.has_on_air(band) == rules.is_band_on_air(@plan, band)
   }
 
   // A rejected pair takes up nothing, even if one of its halves has no fault.
   claim every band: Band {
-    @neighbors.has_accepted(band) == mixed_rules.is_taken(@plan, @earlier, band)
+    @neighbors.has_accepted(band) == rules.is_taken(@plan, @earlier, band)
   }
 
 // Judges the entries in the order of the list. That's enough to give priority to those that are on
@@ -53,7 +52,7 @@ pub fn decide<Item: Listed>(
 
   claim result.size == plan.size
   claim every i in 0..plan.size {
-    mixed_rules.is_right(
+    rules.is_right(
       blocks,
       raster,
       splits,
@@ -87,7 +86,7 @@ pub fn decide<Item: Listed>(
 
 fn bands_on_air<Item: Listed>(plan: [Item]) -> List<Band> {
   claim every band: Band {
-    result.has(band) == mixed_rules.is_band_on_air(plan.map(item => item.entry()), band)
+    result.has(band) == rules.is_band_on_air(plan.map(item => item.entry()), band)
   }
 
   var found = List<Band>()
@@ -157,16 +156,12 @@ Entry is Listed {
   spec fn entry_verdict(verdict: EntryVerdict) -> EntryVerdict { verdict }
 }
 
-spec fn as_entry_verdict(verdict: Verdict) -> EntryVerdict {
-  if verdict is :rejected(faults) { :rejected(:single(faults)) } else { :accepted }
-}
-
 fn Progress.judge_single(edit self, terms: Terms, position: Size, channel: Channel) -> Verdict {
   from channel
 
   proved require @is_next(position, :single(channel))
   claim @earlier == old @earlier + [as_entry_verdict(result)]
-  claim mixed_rules.is_right_for_single(
+  claim rules.is_right_for_single(
     terms.licensed.blocks,
     terms.licensed.raster,
     terms.cleared,
@@ -188,7 +183,7 @@ fn Progress.judge_pair(edit self, terms: Terms, position: Size, pair: Pair) -> E
 
   proved require @is_next(position, :pair(pair))
   claim @earlier == old @earlier + [result]
-  claim mixed_rules.is_right_for_pair(
+  claim rules.is_right_for_pair(
     terms.licensed.blocks,
     terms.licensed.raster,
     terms.splits,
@@ -224,7 +219,7 @@ fn Progress.judge_pair(edit self, terms: Terms, position: Size, pair: Pair) -> E
 
 // Returns the faults of the next entry's single channel, or of one of its halves.
 fn Progress.channel_faults(self, terms: Terms, position: Size, channel: Channel) -> List<Fault> {
-  claim mixed_rules.are_its_faults(
+  claim rules.are_its_faults(
     terms.licensed.blocks, terms.licensed.raster, terms.cleared, @plan, @earlier, channel, result,
   )
 

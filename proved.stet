@@ -9,7 +9,7 @@ import ./bandplan {
 }
 import ./channels { reach }
 import ./grandfathered
-import ./mixed_rules
+import ./rules
 
 pub proof fn admitting_nobody_changes_nothing(blocks: [Block], raster: Raster, plan: [Channel]) {
   claim validate(blocks, raster, plan) == validate_grandfathered(blocks, raster, plan, [])
@@ -200,18 +200,15 @@ pub proof fn no_two_entries_share_spectrum(
 
   claim not (verdicts[i] is :accepted and verdicts[j] is :accepted)
 
-  // If the entry that has priority is accepted, its band is one that the other has to stay clear
-  // of.
-  spec (winner, direction, loser) = if mixed_rules.outranks(plan, i, j) {
-    (i, first, j)
-  } else {
-    (j, second, i)
+  // Whichever is kept out, it's by the other's band.
+  spec first_half: Direction? = if plan[i] is :pair(_) { some(first) } else { none }
+  spec second_half: Direction? = if plan[j] is :pair(_) { some(second) } else { none }
+  prove if verdicts[i] is :accepted {
+    rules.band_at(plan, i, first_half) is some(band) and rules.is_taken(plan, verdicts[..j], band)
   }
 
-  spec half: Direction? = if plan[winner] is :pair(_) { some(direction) } else { none }
-  prove if verdicts[winner] is :accepted {
-    mixed_rules.band_at(plan, winner, half) is some(band)
-      and mixed_rules.is_taken(plan, mixed_rules.ahead_of(plan, verdicts, loser), band)
+  prove if is_on_air(plan[j]) {
+    rules.band_at(plan, j, second_half) is some(band) and rules.is_band_on_air(plan, band)
   }
 }
 
@@ -336,7 +333,7 @@ pub proof fn no_proposal_is_accepted_on_an_entry_on_air(
 
   // The band that's on the air is one that the proposal has to stay clear of.
   spec half: Direction? = if plan[i] is :pair(_) { some(first) } else { none }
-  prove mixed_rules.band_at(plan, i, half) is some(band) and mixed_rules.is_band_on_air(plan, band)
+  prove rules.band_at(plan, i, half) is some(band) and rules.is_band_on_air(plan, band)
 }
 
 // A proposal that overlaps a channel that's on the air is told of one on that side, so withdrawing
@@ -391,14 +388,14 @@ pub proof fn no_rejection_hides_an_entry_on_air(
 
   // The band that's on the air keeps the proposal out, so the right neighbor is named on that side.
   spec half: Direction? = if plan[i] is :pair(_) { some(first) } else { none }
-  spec ahead = mixed_rules.ahead_of(plan, verdicts, j)
-  prove mixed_rules.band_at(plan, i, half) is some(band)
-    and mixed_rules.is_band_on_air(plan, band)
-    and mixed_rules.keeps_out(plan, ahead, proposal, band)
+  spec earlier = verdicts[..j]
+  prove rules.band_at(plan, i, half) is some(band)
+    and rules.is_band_on_air(plan, band)
+    and rules.keeps_out(plan, earlier, proposal, band)
 
-  prove mixed_rules.has_neighbor_faults(plan, ahead, proposal, faults)
+  prove rules.has_neighbor_faults(plan, earlier, proposal, faults)
   prove every fault in faults {
-    if fault is :overlaps(named) { mixed_rules.is_in_the_way(plan, ahead, proposal, named) }
+    if fault is :overlaps(named) { rules.is_in_the_way(plan, earlier, proposal, named) }
   }
 }
 

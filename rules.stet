@@ -1,63 +1,183 @@
-// The rules that verdicts are proved to follow. None of this runs.
+// The rules that the verdicts of all four calls are proved to follow. None of this runs.
+//
+// They're stated for entries, and a plan of channels counts as a plan of single entries. Where a
+// rule takes `earlier`, that has the verdicts on the entries listed before the one that it's about.
 
-import ./channels { Channel, reach }
+import ./bands { Band }
+import ./channels { Channel, Width, reach }
 import ./licenses { Block, Side, holds }
+import ./pairs { Direction, Entry, Half, Pair }
 import ./rasters { Clearance, Raster, is_on }
-import ./verdicts { Fault, Neighbor, Verdict }
+import ./verdicts { EntryVerdict, Fault, Neighbor, Verdict }
 
-// Whether a channel has been given the right verdict, given the verdicts on those that outrank it.
+// --- Verdicts ---
+
+// Whether an entry is accepted just if it breaks no rule, and a rejection gives just its faults.
 pub spec fn is_right(
   blocks: [Block],
   raster: Raster,
+  splits: [Width],
   cleared: [Clearance],
-  plan: [Channel],
-  decided: [Verdict],
+  plan: [Entry],
+  decided: [EntryVerdict],
   position: Int,
 ) -> Bool {
-  require 0 <= position < plan.size, decided.size == plan.size
+  require 0 <= position < decided.size <= plan.size
 
-  (decided[position] is :accepted)
-    == (passes_alone(blocks, raster, is_cleared(cleared, plan[position]), plan[position])
-      and is_clear(plan, decided, position))
-}
-
-// Whether a channel's verdict, if it's a rejection, gives some faults, in order, and only true
-// ones.
-pub spec fn is_explained(
-  blocks: [Block],
-  raster: Raster,
-  cleared: [Clearance],
-  plan: [Channel],
-  decided: [Verdict],
-  position: Int,
-) -> Bool {
-  require 0 <= position < plan.size, decided.size == plan.size
-
-  :rejected(faults) = decided[position] else return true
-  not faults.is_empty() and is_in_order(plan, position, faults) and every fault in faults {
-    if fault is :overlaps(neighbor) {
-      is_in_the_way(plan, decided, position, neighbor)
-    } else {
-      is_own_fault(blocks, raster, is_cleared(cleared, plan[position]), plan[position], fault)
-    }
+  earlier = decided[..position]
+  verdict = decided[position]
+  match plan[position] {
+    :single(channel) =>
+      is_right_for_single(blocks, raster, cleared, plan, earlier, channel, verdict)
+    :pair(pair) => is_right_for_pair(blocks, raster, splits, cleared, plan, earlier, pair, verdict)
   }
 }
 
-// Whether a channel's verdict, if it's a rejection, leaves out no rule that the channel breaks.
-pub spec fn is_complete(
+pub spec fn as_entries(plan: [Channel]) -> [Entry] { plan.map(channel => Entry.single(channel)) }
+
+pub spec fn as_entry_verdicts(decided: [Verdict]) -> [EntryVerdict] {
+  decided.map(verdict => as_entry_verdict(verdict))
+}
+
+pub spec fn as_entry_verdict(verdict: Verdict) -> EntryVerdict {
+  match verdict {
+    :accepted => :accepted
+    :rejected(faults) => :rejected(:single(faults))
+  }
+}
+
+pub spec fn is_right_for_single(
   blocks: [Block],
   raster: Raster,
   cleared: [Clearance],
-  plan: [Channel],
-  decided: [Verdict],
-  position: Int,
+  plan: [Entry],
+  earlier: [EntryVerdict],
+  channel: Channel,
+  verdict: EntryVerdict,
 ) -> Bool {
-  require 0 <= position < plan.size, decided.size == plan.size
-
-  :rejected(faults) = decided[position] else return true
-  has_own_faults(blocks, raster, is_cleared(cleared, plan[position]), plan[position], faults)
-    and has_neighbor_faults(plan, decided, position, faults)
+  is_good = passes(blocks, raster, cleared, plan, earlier, channel)
+  match verdict {
+    :accepted => is_good
+    :rejected(:single(faults)) =>
+      not is_good and are_its_faults(blocks, raster, cleared, plan, earlier, channel, faults)
+    :rejected(:pair(_)) => false
+  }
 }
+
+pub spec fn is_right_for_pair(
+  blocks: [Block],
+  raster: Raster,
+  splits: [Width],
+  cleared: [Clearance],
+  plan: [Entry],
+  earlier: [EntryVerdict],
+  pair: Pair,
+  verdict: EntryVerdict,
+) -> Bool {
+  transmit = channel_of(pair, pair.transmit)
+  receive = channel_of(pair, pair.receive)
+  split = (transmit.center - receive.center).abs()
+  is_allowed = any allowed in splits { allowed == split }
+  halves_overlap = bandwidths_overlap(transmit.center, transmit.bandwidth, receive)
+  is_good = passes(blocks, raster, cleared, plan, earlier, transmit)
+    and passes(blocks, raster, cleared, plan, earlier, receive)
+    and is_allowed
+    and not halves_overlap
+
+  match verdict {
+    :accepted => is_good
+    :rejected(:single(_)) => false
+    :rejected(:pair(faults)) => not is_good
+      and are_its_faults(blocks, raster, cleared, plan, earlier, transmit, faults.transmit)
+      and are_its_faults(blocks, raster, cleared, plan, earlier, receive, faults.receive)
+      and (if faults.bad_split is some(given) {
+        given == split and not is_allowed
+      } else {
+        is_allowed
+      })
+      and faults.halves_overlap == halves_overlap
+  }
+}
+
+spec fn channel_of(pair: Pair, half: Half) -> Channel {
+  Channel {
+    name: pair.name,
+    center: half.center,
+    bandwidth: half.bandwidth,
+    mask: half.mask,
+    on_air: pair.on_air,
+  }
+}
+
+// Whether a single channel or a half breaks no rule.
+spec fn passes(
+  blocks: [Block],
+  raster: Raster,
+  cleared: [Clearance],
+  plan: [Entry],
+  earlier: [EntryVerdict],
+  channel: Channel,
+) -> Bool {
+  passes_alone(blocks, raster, is_cleared(cleared, channel), channel)
+    and every band: Band { not keeps_out(plan, earlier, channel, band) }
+}
+
+// Whether the faults of a single channel or a half are all true, leave out no rule that it breaks,
+// and are in order.
+pub spec fn are_its_faults(
+  blocks: [Block],
+  raster: Raster,
+  cleared: [Clearance],
+  plan: [Entry],
+  earlier: [EntryVerdict],
+  channel: Channel,
+  faults: [Fault],
+) -> Bool {
+  is_excused = is_cleared(cleared, channel)
+  (every fault in faults {
+    if fault is :overlaps(neighbor) {
+      is_in_the_way(plan, earlier, channel, neighbor)
+    } else {
+      is_own_fault(blocks, raster, is_excused, channel, fault)
+    }
+  })
+    and faults.is_empty() == passes(blocks, raster, cleared, plan, earlier, channel)
+    and has_own_faults(blocks, raster, is_excused, channel, faults)
+    and has_neighbor_faults(plan, earlier, channel, faults)
+    and is_in_order(plan, channel, faults)
+}
+
+// Whether faults are in order, with none given twice.
+spec fn is_in_order(plan: [Entry], channel: Channel, faults: [Fault]) -> Bool {
+  every i in 1..faults.size {
+    rank(plan, channel, faults[i - 1]) < rank(plan, channel, faults[i])
+  }
+}
+
+// Whether faults that don't name neighbors are in order, with none given twice.
+pub spec fn are_own_faults_in_order(faults: [Fault]) -> Bool {
+  every i in 1..faults.size { own_rank(faults[i - 1]) < own_rank(faults[i]) }
+}
+
+spec fn rank(plan: [Entry], channel: Channel, fault: Fault) -> Int {
+  if fault is :overlaps(neighbor) and is_above(plan, neighbor, channel) {
+    5
+  } else {
+    own_rank(fault)
+  }
+}
+
+spec fn own_rank(fault: Fault) -> Int {
+  match fault {
+    :off_raster(_) => 0
+    :mask_too_narrow => 1
+    :outside_edge(_) | :no_blocks => 2
+    :crosses_edge(edge, _) => if edge.side is :lower { 2 } else { 3 }
+    :overlaps(_) => 4
+  }
+}
+
+// --- A channel by itself ---
 
 // Whether a channel breaks no rule, leaving aside its neighbors.
 pub spec fn passes_alone(
@@ -71,44 +191,15 @@ pub spec fn passes_alone(
   }
 }
 
-// Whether the channel at `a` has priority over the one at `b`. One that's on the air has it over a
-// proposal, and otherwise the earlier has it.
-pub spec fn outranks(plan: [Channel], a: Int, b: Int) -> Bool {
-  require 0 <= a < plan.size, 0 <= b < plan.size
-
-  if plan[a].on_air == plan[b].on_air { a < b } else { plan[a].on_air }
+pub spec fn is_cleared(cleared: [Clearance], channel: Channel) -> Bool {
+  any clearance in cleared {
+    clearance.name == channel.name and clearance.center == channel.center
+  }
 }
 
-// Whether the channel at `other` is accepted, and outranks the one at `position`.
-spec fn is_ahead(plan: [Channel], decided: [Verdict], other: Int, position: Int) -> Bool {
-  require 0 <= other < plan.size, 0 <= position < plan.size, decided.size == plan.size
-
-  decided[other] is :accepted and outranks(plan, other, position)
-}
-
-// Whether the channel at `position` is a proposal that overlaps the one at `other`, and that one is
-// on the air. Its verdict makes no difference.
-spec fn is_on_top_of(plan: [Channel], other: Int, position: Int) -> Bool {
-  require 0 <= other < plan.size, 0 <= position < plan.size
-
-  plan[other].on_air
-    and not plan[position].on_air
-    and bandwidths_overlap(plan[other], plan[position])
-}
-
-pub spec fn keeps_out(plan: [Channel], decided: [Verdict], other: Int, position: Int) -> Bool {
-  require 0 <= other < plan.size, 0 <= position < plan.size, decided.size == plan.size
-
-  is_on_top_of(plan, other, position)
-    or (is_ahead(plan, decided, other, position)
-      and bandwidths_overlap(plan[other], plan[position]))
-}
-
-// Whether no channel keeps out the one at `position`.
-pub spec fn is_clear(plan: [Channel], decided: [Verdict], position: Int) -> Bool {
-  require 0 <= position < plan.size, decided.size == plan.size
-
-  every other in 0..plan.size { not keeps_out(plan, decided, other, position) }
+spec fn has_full_mask(channel: Channel) -> Bool {
+  2 * reach(channel.mask.below) >= channel.bandwidth
+    and 2 * reach(channel.mask.above) >= channel.bandwidth
 }
 
 // Whether a fault is true of a channel, leaving aside its neighbors.
@@ -225,110 +316,6 @@ pub spec fn is_to_blame(blocks: [Block], channel: Channel, block: Block) -> Bool
   }
 }
 
-// Whether a neighbor is named on each side where a channel keeps out the one at `position`.
-pub spec fn has_neighbor_faults(
-  plan: [Channel],
-  decided: [Verdict],
-  position: Int,
-  faults: [Fault],
-) -> Bool {
-  require 0 <= position < plan.size, decided.size == plan.size
-
-  every other in 0..plan.size {
-    if keeps_out(plan, decided, other, position) {
-      any fault in faults {
-        fault is :overlaps(neighbor)
-          and neighbor.position < plan.size
-          and is_above(plan[neighbor.position], plan[position])
-            == is_above(plan[other], plan[position])
-      }
-    }
-  }
-}
-
-// Whether a neighbor keeps out the channel at `position`, and is the one to name on its side. If
-// that's a proposal on top of any channels on the air there, it's the one of those that comes
-// first. Otherwise no other channel that's ahead is between them.
-pub spec fn is_in_the_way(
-  plan: [Channel],
-  decided: [Verdict],
-  position: Int,
-  neighbor: Neighbor,
-) -> Bool {
-  require 0 <= position < plan.size, decided.size == plan.size
-
-  named = neighbor.position
-  named < plan.size
-    and keeps_out(plan, decided, named, position)
-    and plan[named].name == neighbor.name
-    and (every other in 0..plan.size {
-      if is_on_top_of(plan, other, position)
-          and is_above(plan[other], plan[position]) == is_above(plan[named], plan[position]) {
-        plan[named].on_air and not comes_first(plan, other, named, plan[position])
-      }
-    })
-    and (is_on_top_of(plan, named, position) or every other in 0..plan.size {
-      not (is_ahead(plan, decided, other, position)
-        and is_between(plan[other], plan[named], plan[position]))
-    })
-}
-
-// Of two channels on the air on one side of a proposal, whether to name the one at `a` rather than
-// `b`.
-spec fn comes_first(plan: [Channel], a: Int, b: Int, proposal: Channel) -> Bool {
-  require 0 <= a < plan.size, 0 <= b < plan.size
-
-  lead = if is_above(plan[a], proposal) {
-    (2 * plan[b].center - plan[b].bandwidth) - (2 * plan[a].center - plan[a].bandwidth)
-  } else {
-    (2 * plan[a].center + plan[a].bandwidth) - (2 * plan[b].center + plan[b].bandwidth)
-  }
-
-  lead > 0 or (lead == 0 and a < b)
-}
-
-// Whether the faults of the channel at `position` are in order, with none given twice.
-pub spec fn is_in_order(plan: [Channel], position: Int, faults: [Fault]) -> Bool {
-  require 0 <= position < plan.size
-
-  every i in 1..faults.size {
-    rank(plan, position, faults[i - 1]) < rank(plan, position, faults[i])
-  }
-}
-
-// Whether faults that don't name neighbors are in order, with none given twice.
-pub spec fn are_own_faults_in_order(faults: [Fault]) -> Bool {
-  every i in 1..faults.size { own_rank(faults[i - 1]) < own_rank(faults[i]) }
-}
-
-spec fn rank(plan: [Channel], position: Int, fault: Fault) -> Int {
-  require 0 <= position < plan.size
-
-  if fault is :overlaps(neighbor)
-      and neighbor.position < plan.size
-      and is_above(plan[neighbor.position], plan[position]) {
-    5
-  } else {
-    own_rank(fault)
-  }
-}
-
-pub spec fn own_rank(fault: Fault) -> Int {
-  match fault {
-    :off_raster(_) => 0
-    :mask_too_narrow => 1
-    :outside_edge(_) | :no_blocks => 2
-    :crosses_edge(edge, _) => if edge.side is :lower { 2 } else { 3 }
-    :overlaps(_) => 4
-  }
-}
-
-pub spec fn is_cleared(cleared: [Clearance], channel: Channel) -> Bool {
-  any clearance in cleared {
-    clearance.name == channel.name and clearance.center == channel.center
-  }
-}
-
 // Whether `a` is nearer than `b` to a channel's center, or both have it and less of the mask is
 // outside `a`.
 spec fn suits_better(a: Block, b: Block, channel: Channel) -> Bool {
@@ -351,19 +338,137 @@ spec fn distance(block: Block, frequency: Int) -> Int {
   }
 }
 
-spec fn has_full_mask(channel: Channel) -> Bool {
-  2 * reach(channel.mask.below) >= channel.bandwidth
-    and 2 * reach(channel.mask.above) >= channel.bandwidth
+// --- Neighbors ---
+
+// Whether a channel has to stay clear of a band. A proposal's neighbors are all that's on the air,
+// and the earlier accepted proposals. A channel that's on the air has only the earlier accepted
+// entries that are on the air too.
+spec fn is_neighbor(plan: [Entry], earlier: [EntryVerdict], channel: Channel, band: Band) -> Bool {
+  (is_band_on_air(plan, band) and not channel.on_air)
+    or (is_taken(plan, earlier, band) and band.on_air == channel.on_air)
+}
+
+pub spec fn keeps_out(
+  plan: [Entry],
+  earlier: [EntryVerdict],
+  channel: Channel,
+  band: Band,
+) -> Bool {
+  is_neighbor(plan, earlier, channel, band) and bandwidths_overlap(band.center, band.width, channel)
+}
+
+// Whether a neighbor keeps a channel out, and is the one to name on its side. If the channel is on
+// top of any bands there that are on the air, it's the one of those that comes first. Otherwise no
+// other neighbor is between them.
+pub spec fn is_in_the_way(
+  plan: [Entry],
+  earlier: [EntryVerdict],
+  channel: Channel,
+  neighbor: Neighbor,
+) -> Bool {
+  named = band_at(plan, neighbor.position, neighbor.half) else return false
+  keeps_out(plan, earlier, channel, named)
+    and named.name == neighbor.name
+    and (every other: Band {
+      if is_on_top_of(plan, channel, other)
+          and (other.center > channel.center) == (named.center > channel.center) {
+        is_band_on_air(plan, named) and not comes_first(other, named, channel)
+      }
+    })
+    and (is_on_top_of(plan, channel, named) or every other: Band {
+      if is_neighbor(plan, earlier, channel, other) {
+        not (named.center < other.center <= channel.center
+          or channel.center < other.center < named.center)
+      }
+    })
+}
+
+// Whether a channel is a proposal, or half of one, that overlaps a band which is on the air.
+spec fn is_on_top_of(plan: [Entry], channel: Channel, band: Band) -> Bool {
+  not channel.on_air
+    and is_band_on_air(plan, band)
+    and bandwidths_overlap(band.center, band.width, channel)
+}
+
+// Of two bands on the air on one side of a proposal, whether to name `a` rather than `b`.
+spec fn comes_first(a: Band, b: Band, proposal: Channel) -> Bool {
+  lead = if a.center > proposal.center {
+    (2 * b.center - b.width) - (2 * a.center - a.width)
+  } else {
+    (2 * a.center + a.width) - (2 * b.center + b.width)
+  }
+
+  if lead != 0 { return lead > 0 }
+  a.position < b.position
+    or (a.position == b.position and a.half == :transmit and b.half == :receive)
+}
+
+// Whether a neighbor is named on each side where something keeps a channel out.
+pub spec fn has_neighbor_faults(
+  plan: [Entry],
+  earlier: [EntryVerdict],
+  channel: Channel,
+  faults: [Fault],
+) -> Bool {
+  every band: Band {
+    if keeps_out(plan, earlier, channel, band) {
+      any fault in faults {
+        fault is :overlaps(neighbor)
+          and is_above(plan, neighbor, channel) == (band.center > channel.center)
+      }
+    }
+  }
 }
 
 // A neighbor that has the same center counts as being below.
-spec fn is_above(neighbor: Channel, channel: Channel) -> Bool { neighbor.center > channel.center }
-
-spec fn is_between(other: Channel, neighbor: Channel, channel: Channel) -> Bool {
-  neighbor.center < other.center <= channel.center
-    or channel.center < other.center < neighbor.center
+spec fn is_above(plan: [Entry], neighbor: Neighbor, channel: Channel) -> Bool {
+  band_at(plan, neighbor.position, neighbor.half) is some(band) and band.center > channel.center
 }
 
-pub spec fn bandwidths_overlap(a: Channel, b: Channel) -> Bool {
-  2 * (a.center - b.center).abs() < a.bandwidth + b.bandwidth
+// Whether a band is the necessary bandwidth of an accepted channel, or of an accepted pair's half.
+pub spec fn is_taken(plan: [Entry], earlier: [EntryVerdict], band: Band) -> Bool {
+  band.position < earlier.size
+    and earlier[band.position] is :accepted
+    and band_at(plan, band.position, band.half) == band
+}
+
+// Whether a band is the necessary bandwidth of a channel or a half that's on the air. Its verdict
+// makes no difference.
+pub spec fn is_band_on_air(plan: [Entry], band: Band) -> Bool {
+  band_at(plan, band.position, band.half) == band and band.on_air
+}
+
+// The necessary bandwidth of a single channel or a half, if the plan has one there.
+pub spec fn band_at(plan: [Entry], position: Size, half: Direction?) -> Band? {
+  if position >= plan.size { return none }
+  match plan[position] {
+    :single(channel) => if half is none {
+      Band {
+        position,
+        name: channel.name,
+        half,
+        center: channel.center,
+        width: channel.bandwidth,
+        on_air: channel.on_air,
+      }
+    } else {
+      none
+    }
+    :pair(pair) => {
+      direction = half else return none
+      chosen = if direction is :transmit { pair.transmit } else { pair.receive }
+      Band {
+        position,
+        name: pair.name,
+        half,
+        center: chosen.center,
+        width: chosen.bandwidth,
+        on_air: pair.on_air,
+      }
+    }
+  }
+}
+
+spec fn bandwidths_overlap(center: Int, width: Int, channel: Channel) -> Bool {
+  2 * (center - channel.center).abs() < width + channel.bandwidth
 }
