@@ -71,6 +71,7 @@ pub fn decide<Item: Listed>(
     cleared: proof_only(cleared),
   }
 
+  prove terms.splits == splits and terms.cleared == cleared and terms.licensed.blocks == blocks
   var progress = Progress {
     neighbors: Neighbors.new(bands_on_air(plan)),
     plan: proof_only(entries),
@@ -79,7 +80,28 @@ pub fn decide<Item: Listed>(
 
   var decided = List<Item.Verdict>()
   decided.reserve(plan.size)
-  for position, item in plan { decided.push(item.judge(terms, edit progress, position)) }
+  for position, item in plan {
+    invariant identical(progress.plan, entries)
+    invariant decided.size == position
+    invariant progress.earlier == decided.map(verdict => Item.entry_verdict(verdict))
+    invariant every i in 0..position {
+      rules.is_right(blocks, raster, splits, cleared, entries, progress.earlier, i)
+    }
+
+    spec before = progress.earlier
+    decided.push(item.judge(terms, edit progress, position))
+
+    // This verdict makes no difference to those before it.
+    prove every i in 0..position {
+      progress.earlier[..i] == before[..i] and progress.earlier[i] == before[i]
+    }
+
+    prove every i in 0..position {
+      rules.is_right(blocks, raster, splits, cleared, entries, progress.earlier, i)
+    }
+
+    prove rules.is_right(blocks, raster, splits, cleared, entries, progress.earlier, position)
+  }
 
   decided
 }
@@ -104,6 +126,9 @@ trait Listed {
 
   judge(self, terms: Terms, edit progress: Progress, position: Size) -> Self.Verdict
     from self
+    proved require progress.is_next(position, @entry())
+    claim progress.has_added(old progress, Self.entry_verdict(result))
+    claim progress.is_right(terms, position)
 
   // The rules are stated for entries, so these say what an item and its verdict stand for.
   spec entry(self) -> Entry
@@ -160,16 +185,8 @@ fn Progress.judge_single(edit self, terms: Terms, position: Size, channel: Chann
   from channel
 
   proved require @is_next(position, :single(channel))
-  claim @earlier == old @earlier + [as_entry_verdict(result)]
-  claim rules.is_right_for_single(
-    terms.licensed.blocks,
-    terms.licensed.raster,
-    terms.cleared,
-    @plan,
-    old @earlier,
-    channel,
-    as_entry_verdict(result),
-  )
+  claim @has_added(old self, as_entry_verdict(result))
+  claim @is_right(terms, position)
 
   faults = @channel_faults(terms, position, channel)
   if faults.is_empty() { @neighbors.accept(channel_band(position, channel)) }
@@ -182,17 +199,8 @@ fn Progress.judge_pair(edit self, terms: Terms, position: Size, pair: Pair) -> E
   from pair
 
   proved require @is_next(position, :pair(pair))
-  claim @earlier == old @earlier + [result]
-  claim rules.is_right_for_pair(
-    terms.licensed.blocks,
-    terms.licensed.raster,
-    terms.splits,
-    terms.cleared,
-    @plan,
-    old @earlier,
-    pair,
-    result,
-  )
+  claim @has_added(old self, result)
+  claim @is_right(terms, position)
 
   transmit = @channel_faults(terms, position, as_channel(pair, pair.transmit))
   receive = @channel_faults(terms, position, as_channel(pair, pair.receive))
@@ -226,11 +234,36 @@ fn Progress.channel_faults(self, terms: Terms, position: Size, channel: Channel)
   is_excused = terms.excused.has(Clearance { name: channel.name, center: channel.center })
   prove is_excused == rules.is_cleared(terms.cleared, channel)
   var faults = own_faults(terms.licensed, is_excused, channel)
-  clashes = @neighbors.clashes(channel_band(position, channel))
+  band = channel_band(position, channel)
+  clashes = @neighbors.clashes(band)
+
+  // These steps restate what `clashes` claims in the rules' terms, which spares a long search.
+  prove every other: Band {
+    @neighbors.keeps_out(band, other) == rules.keeps_out(@plan, @earlier, channel, other)
+  }
+
+  prove every other in clashes {
+    overlap_fault(other) is :overlaps(named)
+      and rules.is_in_the_way(@plan, @earlier, channel, named)
+  }
+
   faults.append(clashes.map(other => overlap_fault(other)))
+  prove every other in clashes { faults.has(overlap_fault(other)) }
   faults
 }
 
 spec fn Progress.is_next(self, position: Size, entry: Entry) -> Bool {
   position == @earlier.size and position < @plan.size and identical(@plan[position], entry)
+}
+
+spec fn Progress.has_added(self, before: Progress, verdict: EntryVerdict) -> Bool {
+  identical(@plan, before.plan) and @earlier == before.earlier + [verdict]
+}
+
+spec fn Progress.is_right(self, terms: Terms, position: Int) -> Bool {
+  0 <= position < @earlier.size <= @plan.size
+    and rules.is_right(
+      terms.licensed.blocks, terms.licensed.raster, terms.splits, terms.cleared, @plan, @earlier,
+      position,
+    )
 }

@@ -91,23 +91,23 @@ pub spec fn Neighbors.keeps_out(self, band: Band, other: Band) -> Bool {
   @is_neighbor(band, other) and share_spectrum(band, other)
 }
 
+// Whether `band` is a proposal's, and overlaps `other`, which is on the air.
+spec fn Neighbors.is_on_top_of(self, band: Band, other: Band) -> Bool {
+  not band.on_air and @on_air.has(other) and share_spectrum(band, other)
+}
+
 spec fn Neighbors.is_to_name(self, band: Band, named: Band) -> Bool {
   side = side_of(named, band)
   @keeps_out(band, named)
-    and if named.on_air and not band.on_air {
-      every other: Band {
-        not (@keeps_out(band, other)
-          and other.on_air
-          and side_of(other, band) == side
-          and beats(side, other, named))
+    and (every other: Band {
+      if @is_on_top_of(band, other) and side_of(other, band) == side {
+        @is_on_top_of(band, named) and not beats(side, other, named)
       }
-    } else {
-      every other: Band {
-        if @is_neighbor(band, other) and side_of(other, band) == side {
-          not (other.on_air and not band.on_air and share_spectrum(band, other))
-            and not (named.center < other.center <= band.center
-              or band.center < other.center < named.center)
-        }
+    })
+    and (@is_on_top_of(band, named) or every other: Band {
+      if @is_neighbor(band, other) {
+        not (named.center < other.center <= band.center
+          or band.center < other.center < named.center)
       }
-    }
+    })
 }

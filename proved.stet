@@ -64,6 +64,17 @@ pub proof fn no_spectrum_is_given_twice(
   spec verdicts = validate_grandfathered(blocks, raster, plan, cleared)
 
   claim not (verdicts[i] is :accepted and verdicts[j] is :accepted)
+
+  // Whichever is kept out, it's by the other's band.
+  spec entries = rules.as_entries(plan)
+  spec earlier = rules.as_entry_verdicts(verdicts)[..j]
+  prove if verdicts[i] is :accepted {
+    rules.band_at(entries, i, none) is some(band) and rules.is_taken(entries, earlier, band)
+  }
+
+  prove if plan[j].on_air {
+    rules.band_at(entries, j, none) is some(band) and rules.is_band_on_air(entries, band)
+  }
 }
 
 pub proof fn nobody_slips_off_the_raster(
@@ -312,6 +323,10 @@ pub proof fn no_proposal_is_accepted_on_a_channel_on_air(
   require j < plan.size, not plan[j].on_air, needs(plan[j], half_hertz)
 
   claim validate_grandfathered(blocks, raster, plan, cleared)[j] is not :accepted
+
+  // The band that's on the air is one that the proposal has to stay clear of.
+  spec entries = rules.as_entries(plan)
+  prove rules.band_at(entries, i, none) is some(band) and rules.is_band_on_air(entries, band)
 }
 
 pub proof fn no_proposal_is_accepted_on_an_entry_on_air(
@@ -354,6 +369,20 @@ pub proof fn no_rejection_hides_a_channel_on_air(
         and named.position < plan.size
         and plan[named.position].on_air
         and stands_for(plan[named.position], plan[i], plan[j])
+    }
+
+  // The band that's on the air keeps the proposal out, so the right neighbor is named on that side.
+  spec entries = rules.as_entries(plan)
+  spec verdicts = validate_grandfathered(blocks, raster, plan, cleared)
+  spec earlier = rules.as_entry_verdicts(verdicts)[..j]
+  prove rules.band_at(entries, i, none) is some(band)
+    and rules.is_band_on_air(entries, band)
+    and rules.keeps_out(entries, earlier, plan[j], band)
+
+  prove verdicts[j] is :rejected(faults)
+    and rules.has_neighbor_faults(entries, earlier, plan[j], faults)
+    and every fault in faults {
+      if fault is :overlaps(named) { rules.is_in_the_way(entries, earlier, plan[j], named) }
     }
 }
 

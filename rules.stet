@@ -46,7 +46,7 @@ pub spec fn as_entry_verdict(verdict: Verdict) -> EntryVerdict {
   }
 }
 
-pub spec fn is_right_for_single(
+spec fn is_right_for_single(
   blocks: [Block],
   raster: Raster,
   cleared: [Clearance],
@@ -55,6 +55,8 @@ pub spec fn is_right_for_single(
   channel: Channel,
   verdict: EntryVerdict,
 ) -> Bool {
+  opaque
+
   is_good = passes(blocks, raster, cleared, plan, earlier, channel)
   match verdict {
     :accepted => is_good
@@ -64,7 +66,7 @@ pub spec fn is_right_for_single(
   }
 }
 
-pub spec fn is_right_for_pair(
+spec fn is_right_for_pair(
   blocks: [Block],
   raster: Raster,
   splits: [Width],
@@ -74,6 +76,8 @@ pub spec fn is_right_for_pair(
   pair: Pair,
   verdict: EntryVerdict,
 ) -> Bool {
+  opaque
+
   transmit = channel_of(pair, pair.transmit)
   receive = channel_of(pair, pair.receive)
   split = (transmit.center - receive.center).abs()
@@ -248,9 +252,9 @@ spec fn is_offset(raster: Raster, center: Int, offset: Int) -> Bool {
   offset < raster.spacing and is_on(raster, center - offset)
 }
 
-pub spec fn raster_of(block: Block, plan_raster: Raster) -> Raster { block.raster else plan_raster }
+spec fn raster_of(block: Block, plan_raster: Raster) -> Raster { block.raster else plan_raster }
 
-pub spec fn is_edge_fault(blocks: [Block], channel: Channel, fault: Fault) -> Bool {
+spec fn is_edge_fault(blocks: [Block], channel: Channel, fault: Fault) -> Bool {
   match fault {
     :crosses_edge(edge, excess) => is_to_blame(blocks, channel, edge.block)
       and edge.block.low <= channel.center <= edge.block.high
@@ -286,7 +290,7 @@ pub spec fn has_own_faults(
 
 // Whether a mask that no block holds has a fault. If its center is in a block, there has to be one
 // for each edge of that block which it crosses.
-pub spec fn has_edge_faults(blocks: [Block], channel: Channel, faults: [Fault]) -> Bool {
+spec fn has_edge_faults(blocks: [Block], channel: Channel, faults: [Fault]) -> Bool {
   if any block in blocks { holds(block, channel) } { return true }
   if blocks.is_empty() { return faults.has(:no_blocks) }
   if not any block in blocks { block.low <= channel.center <= block.high } {
@@ -308,7 +312,7 @@ spec fn has_crossing(faults: [Fault], side: Side) -> Bool {
 
 // Whether a block is the one to blame for a channel. No block suits it better, and none that's
 // listed earlier suits it as well.
-pub spec fn is_to_blame(blocks: [Block], channel: Channel, block: Block) -> Bool {
+spec fn is_to_blame(blocks: [Block], channel: Channel, block: Block) -> Bool {
   any at in 0..blocks.size {
     blocks[at] == block
       and (every other in blocks { not suits_better(other, block, channel) })
