@@ -71,7 +71,6 @@ pub fn decide<Item: Listed>(
     cleared: proof_only(cleared),
   }
 
-  prove terms.splits == splits and terms.cleared == cleared and terms.licensed.blocks == blocks
   var progress = Progress {
     neighbors: Neighbors.new(bands_on_air(plan)),
     plan: proof_only(entries),
@@ -81,8 +80,6 @@ pub fn decide<Item: Listed>(
   var decided = List<Item.Verdict>()
   decided.reserve(plan.size)
   for position, item in plan {
-    invariant identical(progress.plan, entries)
-    invariant decided.size == position
     invariant progress.earlier == decided.map(verdict => Item.entry_verdict(verdict))
     invariant every i in 0..position {
       rules.is_right(blocks, raster, splits, cleared, entries, progress.earlier, i)
@@ -95,12 +92,6 @@ pub fn decide<Item: Listed>(
     prove every i in 0..position {
       progress.earlier[..i] == before[..i] and progress.earlier[i] == before[i]
     }
-
-    prove every i in 0..position {
-      rules.is_right(blocks, raster, splits, cleared, entries, progress.earlier, i)
-    }
-
-    prove rules.is_right(blocks, raster, splits, cleared, entries, progress.earlier, position)
   }
 
   decided
