@@ -55,8 +55,6 @@ spec fn is_right_for_single(
   channel: Channel,
   verdict: EntryVerdict,
 ) -> Bool {
-  opaque
-
   is_good = passes(blocks, raster, cleared, plan, earlier, channel)
   match verdict {
     :accepted => is_good
@@ -76,8 +74,6 @@ spec fn is_right_for_pair(
   pair: Pair,
   verdict: EntryVerdict,
 ) -> Bool {
-  opaque
-
   transmit = channel_of(pair, pair.transmit)
   receive = channel_of(pair, pair.receive)
   split = (transmit.center - receive.center).abs()
