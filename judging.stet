@@ -1,4 +1,5 @@
-// Judges a plan. All four public calls come here.
+// Judges a plan. All four public calls come here, and grandfathered.stet claims that nothing else
+// does.
 
 import ./alone { own_faults }
 import ./bands { Band, channel_band, half_band, overlap_fault, overlaps }
@@ -107,14 +108,15 @@ fn bands_on_air<Item: Listed>(plan: [Item]) -> List<Band> {
   found
 }
 
-// What a plan can be a list of. A plan of channels is judged where it lies, since making an `Entry`
-// of each would copy its name and its mask.
+// What a plan can be a list of. A plan of channels isn't turned into a plan of entries first, since
+// that would copy every name and mask.
 trait Listed {
   type Verdict: Owned
 
   add_bands_on_air(self, position: Size, edit found: List<Band>)
     from self
 
+  // Returns the verdict on the plan's next item. An accepted item's bands go into `progress`.
   judge(self, terms: Terms, edit progress: Progress, position: Size) -> Self.Verdict
     from self
     proved require progress.is_next(position, @entry())
@@ -243,6 +245,7 @@ fn Progress.channel_faults(self, terms: Terms, position: Size, channel: Channel)
   faults
 }
 
+// Whether `entry` is the first in the plan that has no verdict yet, and `position` is where it is.
 spec fn Progress.is_next(self, position: Size, entry: Entry) -> Bool {
   position == @earlier.size and position < @plan.size and identical(@plan[position], entry)
 }
@@ -251,6 +254,7 @@ spec fn Progress.has_added(self, before: Progress, verdict: EntryVerdict) -> Boo
   identical(@plan, before.plan) and @earlier == before.earlier + [verdict]
 }
 
+// Whether the entry at `position` has a verdict, and that follows the rules.
 spec fn Progress.is_right(self, terms: Terms, position: Int) -> Bool {
   0 <= position < @earlier.size <= @plan.size
     and rules.is_right(
